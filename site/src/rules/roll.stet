@@ -1,0 +1,51 @@
+// Who is in a class, and what the accident did to them.
+import ./spelling { Word, share_consonants, vowels_of }
+import ./words { is_listed }
+
+// A body's place on the roll. The pupils come first, and then the teachers.
+pub type Seat = Size
+
+pub data Pupil { name: Word, woke_as: Word }
+
+pub type Roll {
+  pub readonly pupils: List<Pupil>,
+  pub readonly teachers: List<Word>,
+  // A teacher needs a pair of goggles to go near the machine, so this many can be drafted.
+  pub readonly goggles: Size,
+}
+  claim @pupils.size > 0
+  claim every teacher in @teachers { is_listed(teacher) }
+  claim every pupil in @pupils { is_listed(pupil.name) and is_listed(pupil.woke_as) }
+  // Each pupil kept their consonants and received somebody else's vowels.
+  claim every pupil in @pupils {
+    share_consonants(pupil.name, pupil.woke_as)
+      and vowels_of(pupil.woke_as) != vowels_of(pupil.name)
+      and any other in @pupils { vowels_of(other.name) == vowels_of(pupil.woke_as) }
+  }
+
+// Has the accident, in which the pupil in each seat gets the vowels of the one in `donors[seat]`.
+// It's none if that leaves anyone unchanged, or if any word isn't in the list.
+pub fn Roll.of(names: [Word], donors: [Seat], teachers: [Word], goggles: Size) -> Roll? {
+  if names.is_empty() or donors.sorted() != List.filled_by(names.size, seat => seat) { return none }
+  if not teachers.all(is_listed) { return none }
+
+  var pupils = List<Pupil>()
+  for seat, name in names {
+    woke_as = try spelling.respell(name, vowels_of(names[donors[seat]]))
+    if vowels_of(woke_as) == vowels_of(name) { return none }
+    if not is_listed(name) or not is_listed(woke_as) { return none }
+    pupils.push(Pupil { name, woke_as })
+  }
+
+  Roll { pupils, teachers, goggles }
+}
+
+pub fn Roll.size(self) -> Int { @pupils.size + @teachers.size }
+
+pub fn Roll.is_pupil(self, seat: Seat) -> Bool { seat < @pupils.size }
+
+// Everyone's real name, by seat.
+pub fn Roll.names(self) -> List<Word> { @pupils.map(pupil => pupil.name) + @teachers }
+
+// What everyone answers to just after the accident, which the teachers missed.
+pub fn Roll.first_words(self) -> List<Word> { @pupils.map(pupil => pupil.woke_as) + @teachers }
