@@ -77,6 +77,16 @@ pub fn Lab.is_home(self, seat: Seat) -> Bool { @words[seat] == @roll.names()[sea
 
 pub fn Lab.is_solved(self) -> Bool { @words == @roll.names() }
 
+// Every pair that the accident didn't handle, which is every pair with a teacher in it.
+pub fn Lab.pairs(self) -> List<Pair> {
+  var pairs = List<Pair>()
+  for second in @roll.pupils.size..@words.size {
+    for first in 0..second { pairs.push(Pair { first, second }) }
+  }
+
+  pairs
+}
+
 // The teachers in a pair who would need goggles.
 pub fn Lab.recruits(self, pair: Pair) -> List<Seat> {
   [pair.first, pair.second].filter(seat => not @roll.is_pupil(seat) and not @drafted.has(seat))

@@ -2,6 +2,10 @@
 import ./spelling { Word, share_consonants, vowels_of }
 import ./words { is_listed }
 
+// The room has this many places, and the search relies on there being few pairs.
+const most_pupils = 6
+const most_teachers = 4
+
 // A body's place on the roll. The pupils come first, and then the teachers.
 pub type Seat = Size
 
@@ -13,7 +17,7 @@ pub type Roll {
   // A teacher needs a pair of goggles to go near the machine, so this many can be drafted.
   pub readonly goggles: Size,
 }
-  claim @pupils.size > 0
+  claim 2 <= @pupils.size <= most_pupils and @teachers.size <= most_teachers
   claim every teacher in @teachers { is_listed(teacher) }
   claim every pupil in @pupils { is_listed(pupil.name) and is_listed(pupil.woke_as) }
   // Each pupil kept their consonants and received somebody else's vowels.
@@ -24,9 +28,10 @@ pub type Roll {
   }
 
 // Has the accident, in which the pupil in each seat gets the vowels of the one in `donors[seat]`.
-// It's none if that leaves anyone unchanged, or if any word isn't in the list.
+// It's none if that leaves anyone unchanged, if any word isn't in the list, or if they don't fit.
 pub fn Roll.of(names: [Word], donors: [Seat], teachers: [Word], goggles: Size) -> Roll? {
-  if names.is_empty() or donors.sorted() != List.filled_by(names.size, seat => seat) { return none }
+  if not (2 <= names.size <= most_pupils) or teachers.size > most_teachers { return none }
+  if donors.sorted() != List.filled_by(names.size, seat => seat) { return none }
   if not teachers.all(is_listed) { return none }
 
   var pupils = List<Pupil>()

@@ -23,3 +23,4 @@ test "every word on a roll is in the list" {
 }
 
 expect Roll.of([], [], ["TEN"], 1) is none
+expect Roll.of(["BELL", "PAT"], [1, 0], ["TEN", "BOG", "CUP", "HAT", "DIG"], 2) is none
