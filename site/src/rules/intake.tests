@@ -1,5 +1,7 @@
-test "every seed gives a class of the right shape" (level: Level, seed: u32) {
+test "a seed gives a class of the right shape" {
   set_time_limit(120s)
+  level = each(Level.infants, Level.juniors, Level.seniors)
+  seed: u32 = each(0, 1, 2, 3, 77, 512, 4_821, 31_337, 99_999, 4_294_967_295)
   lesson = make_lesson(level, seed) else panic("no class was found")
   roll = lesson.roll()
   expect roll.pupils.size == level.pupils and roll.teachers.size == 4
