@@ -1,0 +1,34 @@
+// Names every class that can be played, for links and for saved progress.
+import ./intake { Level }
+import ./term { Period }
+
+pub type ClassId = timetabled(number: Int) | surprise(level: Level, seed: u32)
+
+// Such as "3" or "juniors-4821".
+pub fn ClassId.code(self) -> Text {
+  match self {
+    :timetabled(number) => "{number}"
+    :surprise(level, seed) => "{level.name}-{seed}"
+  }
+}
+
+pub fn ClassId.parse(code: Str) -> ClassId? {
+  (head, tail) = code.cut('-')
+  if tail is some(digits) {
+    return :surprise(try Level.from_name(head), try u32.of(try digits.parse_digits(10)))
+  }
+
+  number = try head.parse_digits(10)
+  if 1 <= number <= term.periods.size { :timetabled(number) } else { none }
+}
+
+pub fn ClassId.period(self) -> Period? {
+  match self {
+    :timetabled(number) => term.periods.get(number - 1)
+    :surprise(level, seed) => Period {
+      title: "{level.title}, no. {seed}",
+      tip: "Nobody has seen this class before, but the machine has checked that there's a way home.",
+      lesson: try intake.make_lesson(level, seed),
+    }
+  }
+}
