@@ -88,8 +88,12 @@ pub fn Lab.pairs(self) -> List<Pair> {
 }
 
 // The teachers in a pair who would need goggles.
-pub fn Lab.recruits(self, pair: Pair) -> List<Seat> {
+fn Lab.recruits(self, pair: Pair) -> List<Seat> {
   [pair.first, pair.second].filter(seat => not @roll.is_pupil(seat) and not @drafted.has(seat))
+}
+
+pub fn Lab.has_goggles_for(self, pair: Pair) -> Bool {
+  @drafted.size + @recruits(pair).size <= @roll.goggles
 }
 
 // The whole rule for whether the machine takes a pair.
@@ -114,7 +118,7 @@ pub fn Lab.preview(self, pair: Pair) -> (Word, Word) {
 
   if @roll.is_pupil(pair.second) { fail Refusal.both_pupils }
   if @swaps.has(pair) { fail Refusal.already_swapped }
-  if @drafted.size + @recruits(pair).size > @roll.goggles { fail Refusal.no_goggles }
+  if not @has_goggles_for(pair) { fail Refusal.no_goggles }
 
   (a, b) = (@words[pair.first], @words[pair.second])
   if vowels_of(a) == vowels_of(b) { fail Refusal.same_vowels }

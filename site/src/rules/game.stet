@@ -1,0 +1,138 @@
+// One attempt at a class: picking pairs, taking swaps back and asking for help.
+import extra/undo
+import ./lab { Lab, Pair, Refusal }
+import ./lesson { Lesson }
+import ./roll { Seat }
+import ./search
+
+// What happened last, for the machine to report.
+pub type News =
+  | started
+  | picked
+  | swapped(Pair)
+  | refused(Pair, Refusal)
+  | went_back(swaps: Int)
+  | hinted(Pair)
+  | no_way_home
+
+pub type Game {
+  pub readonly lesson: Lesson,
+  pub readonly lab: Lab,
+  // The body that is waiting for a partner.
+  pub readonly picked: Seat? = none,
+  pub readonly news: News = :started,
+  pub readonly had_help: Bool = false,
+  history: undo.History<Lab> = undo.History.new(),
+}
+
+pub fn Game.new(lesson: Lesson) -> Game { Game { lesson, lab: lesson.start() } }
+
+// Goes on with a saved attempt. That may be from an older page, so the machine checks each swap.
+pub fn Game.resume(lesson: Lesson, swaps: [Pair], had_help: Bool) -> Game {
+  var game = Game(lesson)
+  if game.lab.after(swaps) is none { return game }
+  for pair in swaps { game.offer(pair) }
+  game.had_help = had_help
+  game
+}
+
+// Picks a body, puts it back if it was picked already, or offers the machine a pair.
+pub fn Game.pick(edit self, seat: Seat) {
+  require seat < @lab.words.size
+
+  if @lab.is_solved() { return }
+  @news = :picked
+  first = @picked else {
+    @picked = seat
+    return
+  }
+
+  pair = Pair.between(first, seat) else return @put_back()
+  @offer(pair)
+
+  // Someone who goes from one pupil to another has most likely changed their mind.
+  if @news is :refused(_, :both_pupils) { @picked = seat }
+}
+
+pub fn Game.put_back(edit self) {
+  if @picked is none { return }
+  @picked = none
+  @news = :picked
+}
+
+fn Game.offer(edit self, pair: Pair) {
+  before = @lab
+  @lab.swap(pair) catch refusal {
+    @news = :refused(pair, refusal)
+    return
+  }
+
+  @history.record(before)
+  @picked = none
+  @news = :swapped(pair)
+}
+
+pub fn Game.can_undo(self) -> Bool { @history.can_undo() and not @lab.is_solved() }
+
+pub fn Game.can_redo(self) -> Bool { @history.can_redo() }
+
+// Going back unmakes a swap altogether, so the machine has never handled that pair.
+pub fn Game.go_back(edit self, swaps: Int) {
+  if not @can_undo() { return }
+  steps = min(swaps, @lab.swaps.size)
+  for _ in 0..steps { @history.undo(edit @lab) }
+  @picked = none
+  @news = :went_back(steps)
+}
+
+pub fn Game.redo(edit self) {
+  if not @history.redo(edit @lab) { return }
+  @picked = none
+  @news = :swapped(@lab.swaps.last() else panic("every step is a swap"))
+}
+
+pub fn Game.ask_for_hint(edit self) {
+  if @lab.is_solved() { return }
+  @had_help = true
+  @picked = none
+  @news = match search.shortest_way_home(@lab) {
+    some([pair, ..]) => :hinted(pair)
+    else => :no_way_home
+  }
+}
+
+// Goes back just far enough that there's a way home again. The start always has one.
+pub fn Game.rescue(edit self) {
+  var steps = 0
+  while search.shortest_way_home(@lab) is none and @history.undo(edit @lab) { steps += 1 }
+  if steps == 0 { return }
+  @had_help = true
+  @picked = none
+  @news = :went_back(steps)
+}
+
+// Somebody who isn't home, and has used up everyone that they could have swapped with.
+pub fn Game.stranded(self) -> Seat? {
+  open = @lab.pairs().filter(pair => not @lab.swaps.has(pair) and @lab.has_goggles_for(pair))
+  for seat in 0..@lab.words.size {
+    if not @lab.is_home(seat) and not open.any(pair => pair.has(seat)) { return seat }
+  }
+
+  none
+}
+
+// The game is plainly lost. A dead end that takes thought to see is left for a hint to point out.
+pub fn Game.is_stuck(self) -> Bool {
+  not @lab.is_solved()
+    and (@stranded() is not none or @lab.pairs().all(pair => @lab.after([pair]) is none))
+}
+
+pub fn Game.is_at_par(self) -> Bool { @lab.swaps.size <= @lesson.par() }
+
+// One for getting everyone home, one for the fewest swaps, and one for doing it without help.
+pub fn Game.stars(self) -> Int {
+  claim (result == 0) == (@lab.words != @lab.roll.names())
+
+  if not @lab.is_solved() { return 0 }
+  [true, @is_at_par(), not @had_help].count(is_earned => is_earned)
+}

@@ -1,0 +1,117 @@
+import ./term
+import ./samples { bell_and_pat, pair }
+import ./spelling { Word, vowels_of }
+
+fn game_with(teachers: [Word], goggles: Size) -> Game {
+  Game(Lesson.of(bell_and_pat(teachers, goggles)) else panic("there's no way home"))
+}
+
+fn Game.pick_all(edit self, seats: [Seat]) {
+  for seat in seats { @pick(seat) }
+}
+
+test "two picks make a swap, and picking one body twice puts it back" {
+  var game = game_with(["TEN"], 1)
+  game.pick_all([0, 0])
+  expect game.picked is none and game.lab.swaps.is_empty()
+  game.pick_all([2, 0])
+  expect game.lab.words == ["BELL", "PET", "TAN"]
+  expect game.picked is none and game.news == :swapped(pair(0, 2))
+}
+
+test "a refusal keeps the first pick, unless both were pupils" {
+  var game = game_with(["TEN", "CUP"], 2)
+  game.pick_all([0, 1])
+  expect game.picked == 1 and game.news == :refused(pair(0, 1), :both_pupils)
+  game.pick(3)
+  expect game.picked == 1 and game.news == :refused(pair(1, 3), :unlisted("CEP"))
+}
+
+test "going back frees the pair and the goggles, and can be redone until the next swap" {
+  var game = game_with(["TIN", "BOG"], 2)
+  game.pick_all([0, 2, 1, 3])
+  game.go_back(5)
+  expect game.lab == game.lesson.start() and game.news == :went_back(2)
+  game.redo()
+  expect game.lab.swaps == [pair(0, 2)] and game.can_redo()
+  game.pick_all([2, 3])
+  expect not game.can_redo()
+}
+
+test "a finished game stays finished" {
+  var game = game_with(["TEN"], 1)
+  game.pick_all([0, 2, 1, 2])
+  finished = game
+  game.pick(0)
+  game.go_back(1)
+  game.ask_for_hint()
+  game.rescue()
+  expect game == finished and game.stars() == 3
+}
+
+test "a hint costs a star, and so does a longer way home" {
+  var game = game_with(["TEN", "BAG"], 2)
+  game.pick_all([0, 2, 1, 3])
+  expect game.stars() == 0
+  var helped = copy game
+  helped.ask_for_hint()
+  expect helped.news == :hinted(pair(2, 3))
+  helped.pick_all([2, 3])
+  game.pick_all([2, 3])
+  expect game.stars() == 2 and helped.stars() == 1
+}
+
+test "a rescue goes back to the last position with a way home" {
+  var game = game_with(["TIN", "BOG"], 2)
+
+  // BALL uses up both teachers, and is left as BOLL.
+  game.pick_all([0, 2, 0, 3])
+  expect game.stranded() == 0 and game.is_stuck()
+  game.rescue()
+  expect game.lab.swaps == [pair(0, 2)] and game.had_help and not game.is_stuck()
+}
+
+test "a teacher who can't be given goggles is no use to anyone" {
+  var game = game_with(["TEN", "BOG"], 1)
+  game.pick_all([0, 3])
+  expect game.stranded() == 0
+}
+
+test "a saved attempt is resumed only if the machine would take it" {
+  lesson = game_with(["TEN"], 1).lesson
+  resumed = Game.resume(lesson, [pair(0, 2)], true)
+  expect resumed.lab.words == ["BELL", "PET", "TAN"] and resumed.had_help and resumed.can_undo()
+  expect Game.resume(lesson, [pair(0, 2), pair(0, 2)], true) == Game(lesson)
+  expect Game.resume(lesson, [pair(0, 9)], false) == Game(lesson)
+}
+
+type Step = swap(u8, u8) | undo | redo | hint
+
+test "whatever the player does, no vowel is lost, and help leads home" (
+  class: u8,
+  steps: List<Step>,
+) {
+  set_time_limit(120s)
+  var game = Game(term.periods[Int(class) % 7].lesson)
+  names = game.lab.roll.names()
+  for step in steps[..min(steps.size, 20)] {
+    match step {
+      :swap(a, b) => game.pick_all([Int(a) % names.size, Int(b) % names.size])
+      :undo => game.go_back(1)
+      :redo => game.redo()
+      :hint => game.ask_for_hint()
+    }
+
+    expect game.lab.words.map(word => vowels_of(word)).sorted()
+      == names.map(name => vowels_of(name)).sorted()
+    if game.is_stuck() { expect search.shortest_way_home(game.lab) is none }
+  }
+
+  game.rescue()
+  while not game.lab.is_solved() {
+    game.ask_for_hint()
+    :hinted(next) = game.news else panic("the hints ran out")
+    game.pick_all([next.first, next.second])
+    expect game.news == :swapped(next)
+  }
+}
