@@ -1,17 +1,9 @@
-import ./art/looks { Looks }
-import ./art/portrait { Portrait }
-import ./art/vowel { Expression }
+import ./rules/game { Game }
 import ./rules/term
+import ./views/board { Board }
 
 view Page() {
-  live lab = term.periods[9].lesson.start()
+  var game = Game(term.periods[0].lesson)
 
-  <main class="row">
-    for seat, word in @lab.words key seat {
-      <figure style.width="14rem">
-        <Portrait looks={Looks.of(@lab.roll, seat)} expression={Expression.of(word)}/>
-        <figcaption>{word}</figcaption>
-      </figure>
-    }
-  </main>
+  <main class="light"><Board game={@game} on.pick={@game.pick(value)}/></main>
 }

@@ -12,7 +12,7 @@ pub table Hairstyle | behind: Str               | in_front: Str {
   bun               | "M60 2a12 11 0 1 0 .1 0z" | "M32 48c-4-39 60-39 56 0q-7-10-28-21q-21 11-28 21z"
   tufts             | "M38 28l-13-8 3 10-12 0 8 8-9 6 11 3-4 9 14-2zM82 28l13-8-3 10 12 0-8 8 9 6-11 3 4 9-14-2z" | ""
   parting           | ""                        | "M32 50c-7-42 62-42 56 0l-4-2q0-12-7-18q-16 5-35 1q-6 6-6 17z"
-  beehive           | "M31 54q-8-16 1-28c0-32 56-32 56 0q9 12 1 28z" | "M32 46c-2-34 58-34 56 0q-8-8-12-16q-16 6-32 0q-4 8-12 16z"
+  beehive           | "M31 54q-8-16 1-28c0-32 56-32 56 0q9 12 1 28z" | "M32 46c-2-38 58-38 56 0q-8-8-12-16q-16 6-32 0q-4 8-12 16z"
 }
 
 const pupil_styles: List<Hairstyle> = [:fringe, :spikes, :bunches, :curls, :quiff, :long]

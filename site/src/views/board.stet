@@ -1,0 +1,43 @@
+// The blackboard, with a row of pupils and a row of teachers.
+import ../art/portrait { Goggles }
+import ../rules/game { Game }
+import ../rules/roll { Seat }
+import ./card { Card }
+
+pub view Board(game: Game, on.pick: Seat) {
+  live roll = game.lab.roll
+
+  <div class="board" style.--columns={max(@roll.pupils.size, @roll.teachers.size)}>
+    <section aria-labelledby="pupils">
+      <header>
+        <h3 id="pupils">"Pupils"</h3>
+        <p>"can never swap with each other"</p>
+      </header>
+      <Row game={game} from={0} to={@roll.pupils.size} on.pick={on.pick(value)}/>
+    </section>
+    <section aria-labelledby="teachers">
+      <header>
+        <h3 id="teachers">"Teachers"</h3>
+        <SpareGoggles count={@roll.goggles - game.lab.drafted.size}/>
+      </header>
+      <Row game={game} from={@roll.pupils.size} to={game.lab.words.size} on.pick={on.pick(value)}/>
+    </section>
+  </div>
+}
+
+view Row(game: Game, from: Seat, to: Seat, on.pick: Seat) {
+  <ul>
+    for seat in from..to {
+      <li><Card game={game} seat={seat} on.pick={on.pick(seat)}/></li>
+    }
+  </ul>
+}
+
+view SpareGoggles(count: Int) {
+  <p class="spare">
+    if count == 0 { "no goggles left" } else { "goggles for {count} more" }
+    for _pair in 0..count {
+      <svg viewBox="32 18 56 19" aria-hidden="true"><Goggles/></svg>
+    }
+  </p>
+}

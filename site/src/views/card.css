@@ -1,0 +1,140 @@
+/* Everything on a card is measured in ems, and the board sets the font size. */
+.body {
+  position: relative;
+  display: flex;
+  flex-direction: column;
+  align-items: stretch;
+  justify-content: start;
+  gap: 0.3em;
+  width: 100%;
+  height: 100%;
+  padding: 0.45em;
+  border-radius: 0.6em;
+  background: var(--paper);
+  box-shadow: 0 0.25em 0.7em rgb(0 0 0 / 0.4);
+  color: var(--ink);
+  font-size: 1em;
+  line-height: 1.2;
+  text-align: center;
+  white-space: normal;
+  cursor: pointer;
+  transition: translate 0.15s, rotate 0.15s, box-shadow 0.15s, filter 0.15s;
+}
+
+@media (hover: hover) {
+  .body:hover {
+    translate: 0 -0.2em;
+  }
+}
+
+.body:focus-visible {
+  outline: 3px solid white;
+  outline-offset: 5px;
+}
+
+.body[aria-pressed="true"] {
+  translate: 0 -0.5em;
+  rotate: -1.5deg;
+  box-shadow: 0 0 0 0.25em var(--spark), 0 0 1.8em var(--spark);
+}
+
+.is-refused {
+  filter: brightness(0.78) saturate(0.8);
+}
+
+.photo {
+  position: relative;
+  display: block;
+}
+
+.photo > :global(.portrait) {
+  display: block;
+  width: 100%;
+  border-radius: 0.35em;
+}
+
+.word {
+  font-size: 1.55em;
+  letter-spacing: 0.02em;
+}
+
+.tag {
+  --edge: #c4372f;
+  display: flex;
+  flex-direction: column;
+  border: 0.12em solid var(--edge);
+  border-radius: 0.45em;
+  background: white;
+  overflow: hidden;
+}
+
+.is-home .tag {
+  --edge: #1f7a48;
+}
+
+.name {
+  padding-block: 0.1em 0.2em;
+  background: var(--edge);
+  color: white;
+  font-size: 0.8em;
+  font-weight: 700;
+  letter-spacing: 0.03em;
+}
+
+.clue {
+  display: grid;
+  place-content: center;
+  min-height: 2.9em;
+  padding-inline: 0.25em;
+  font: italic 0.86em / 1.15 var(--font-heading);
+}
+
+.fits {
+  display: flex;
+  flex-wrap: wrap;
+  align-items: center;
+  justify-content: center;
+  gap: 0.2em 0.3em;
+  font-size: 0.78em;
+}
+
+.fits small {
+  color: #675d52;
+  font-size: 1em;
+}
+
+.fits :global(.vowel) {
+  margin: 0;
+}
+
+.stamps {
+  position: absolute;
+  inset: -0.2em;
+  display: flex;
+  flex-flow: column wrap;
+  align-content: space-between;
+  gap: 0.1em;
+}
+
+.stamp {
+  width: 1.8em;
+  height: 1.8em;
+  border: 0.12em solid #c92a2a;
+  border-radius: 50%;
+  background: #9db9c6;
+}
+
+.forecast {
+  position: absolute;
+  inset: auto -0.45em -0.1em;
+  padding: 0.3em 0;
+  background: var(--ink);
+  color: white;
+  font-size: 0.88em;
+}
+
+.is-refused .forecast {
+  background: white;
+  color: #8f1d1d;
+  font-weight: 700;
+}
