@@ -15,9 +15,13 @@
   --paper: #fffaee;
   --ink: #2b2320;
   --spark: #7ff3ff;
+  --gold: #ffc933;
 }
 
-body {
+.school {
+  display: grid;
+  grid-template: auto 1fr / minmax(0, 1fr);
+  min-height: 100dvh;
   background: var(--wall);
   color: var(--ink);
 }

@@ -1,9 +1,6 @@
-import ./rules/game { Game }
 import ./rules/term
-import ./views/board { Board }
+import ./views/classroom { Classroom }
 
 view Page() {
-  var game = Game(term.periods[0].lesson)
-
-  <main class="light"><Board game={@game} on.pick={@game.pick(value)}/></main>
+  <div class="school light"><Classroom period={term.periods[0]}/></div>
 }

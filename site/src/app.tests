@@ -1,4 +1,5 @@
 import test_tabs { css, open_tab }
+import ./playing { counters, pick, screen, words }
 
 test "the first class starts just after the accident" with test_tabs {
   tab = open_tab("/")
@@ -21,4 +22,51 @@ test "a swap trades vowels and faces, and uses up the pair" with test_tabs {
 
   tab.click("Teacher TAN")
   expect tab.texts(css(".forecast")) == ["Already swapped", "TEN + PAT"]
+}
+
+test "the machine counts and prints each swap" with test_tabs {
+  tab = open_tab("/")
+  expect counters(tab) == ["1/3", "0", "2"]
+  pick(tab, "BALL")
+  expect screen(tab) == "BALL is wired up. Now pick a teacher."
+  expect tab.attribute(css(".jar .face"), "data-eyes") == "a"
+  pick(tab, "TEN")
+  expect screen(tab) == "Zap! BELL is home. Now what about TAN?"
+  pick(tab, "TAN PET")
+  expect screen(tab) == "Everyone is back in the right body!"
+  expect counters(tab) == ["3/3", "2", "2"]
+  expect tab.texts(css(".tape li")) == ["BALL TEN → BELL TAN", "PET TAN → PAT TEN"]
+}
+
+test "the machine says why it refuses, and changes nothing" with test_tabs {
+  tab = open_tab("/")
+  pick(tab, "BALL PET")
+  expect screen(tab) == "Refused. BALL and PET were in the accident together. Pick a teacher."
+  pick(tab, "TEN")
+  expect screen(tab) == "Refused. PET and TEN have the same vowels, so nothing would change."
+  pick(tab, "PET BALL TEN TAN BELL")
+  expect screen(tab) == "Refused. I've handled BELL and TAN before."
+  expect words(tab) == "BELL PET TAN" and counters(tab) == ["1/3", "1", "2"]
+}
+
+test "a swap can be undone with someone picked, and then redone" with test_tabs {
+  tab = open_tab("/")
+  expect tab.is_disabled("Undo") and tab.is_disabled("Redo") and tab.is_disabled("Restart")
+  pick(tab, "BALL TEN PET")
+  tab.click("Undo")
+  expect words(tab) == "BALL PET TEN" and tab.count(css("[aria-pressed=true].body")) == 0
+  expect screen(tab) == "I've turned the clock back 1 swap."
+  expect tab.count(css(".stamp, .tape li")) == 0
+  tab.click("Redo")
+  expect words(tab) == "BELL PET TAN" and tab.is_disabled("Redo")
+}
+
+test "a hint lights up a pair until they swap" with test_tabs {
+  tab = open_tab("/")
+  tab.click("Hint")
+  expect screen(tab) == "Try BALL and TEN."
+  pick(tab, "BALL")
+  expect tab.texts(css(".is-hinted .word")) == ["BALL", "TEN"]
+  pick(tab, "TEN")
+  expect tab.count(css(".is-hinted")) == 0
 }

@@ -4,6 +4,7 @@ import ./lab { Lab, Pair, Refusal }
 import ./lesson { Lesson }
 import ./roll { Seat }
 import ./search
+import ./spelling { Word }
 
 // What happened last, for the machine to report.
 pub type News =
@@ -12,8 +13,10 @@ pub type News =
   | swapped(Pair)
   | refused(Pair, Refusal)
   | went_back(swaps: Int)
-  | hinted(Pair)
+  | hinted
   | no_way_home
+
+pub data Entry { before: (Word, Word), after: (Word, Word) }
 
 pub type Game {
   pub readonly lesson: Lesson,
@@ -21,6 +24,8 @@ pub type Game {
   // The body that is waiting for a partner.
   pub readonly picked: Seat? = none,
   pub readonly news: News = :started,
+  // The next swap on a shortest way home, if the player has asked for it.
+  pub readonly hint: Pair? = none,
   pub readonly had_help: Bool = false,
   history: undo.History<Lab> = undo.History.new(),
 }
@@ -36,8 +41,23 @@ pub fn Game.resume(lesson: Lesson, swaps: [Pair], had_help: Bool) -> Game {
   game
 }
 
+// Everything that a player can do.
+pub type Move = pick(Seat) | put_back | undo | redo | start_again | hint | rescue
+
+pub fn Game.play(edit self, move: Move) {
+  match move {
+    :pick(seat) => @pick(seat)
+    :put_back => @put_back()
+    :undo => @go_back(1)
+    :redo => @redo()
+    :start_again => if @lab.is_solved() { self = Game(@lesson) } else { @go_back(@lab.swaps.size) }
+    :hint => @ask_for_hint()
+    :rescue => @rescue()
+  }
+}
+
 // Picks a body, puts it back if it was picked already, or offers the machine a pair.
-pub fn Game.pick(edit self, seat: Seat) {
+fn Game.pick(edit self, seat: Seat) {
   require seat < @lab.words.size
 
   if @lab.is_solved() { return }
@@ -54,7 +74,7 @@ pub fn Game.pick(edit self, seat: Seat) {
   if @news is :refused(_, :both_pupils) { @picked = seat }
 }
 
-pub fn Game.put_back(edit self) {
+fn Game.put_back(edit self) {
   if @picked is none { return }
   @picked = none
   @news = :picked
@@ -68,8 +88,14 @@ fn Game.offer(edit self, pair: Pair) {
   }
 
   @history.record(before)
+  @arrive(:swapped(pair))
+}
+
+// The words have changed, so whatever was picked or hinted is out of date.
+fn Game.arrive(edit self, news: News) {
   @picked = none
-  @news = :swapped(pair)
+  @hint = none
+  @news = news
 }
 
 pub fn Game.can_undo(self) -> Bool { @history.can_undo() and not @lab.is_solved() }
@@ -77,38 +103,33 @@ pub fn Game.can_undo(self) -> Bool { @history.can_undo() and not @lab.is_solved(
 pub fn Game.can_redo(self) -> Bool { @history.can_redo() }
 
 // Going back unmakes a swap altogether, so the machine has never handled that pair.
-pub fn Game.go_back(edit self, swaps: Int) {
+fn Game.go_back(edit self, swaps: Int) {
   if not @can_undo() { return }
   steps = min(swaps, @lab.swaps.size)
   for _ in 0..steps { @history.undo(edit @lab) }
-  @picked = none
-  @news = :went_back(steps)
+  @arrive(:went_back(steps))
 }
 
-pub fn Game.redo(edit self) {
+fn Game.redo(edit self) {
   if not @history.redo(edit @lab) { return }
-  @picked = none
-  @news = :swapped(@lab.swaps.last() else panic("every step is a swap"))
+  @arrive(:swapped(@lab.swaps.last() else panic("every step is a swap")))
 }
 
-pub fn Game.ask_for_hint(edit self) {
+fn Game.ask_for_hint(edit self) {
   if @lab.is_solved() { return }
   @had_help = true
   @picked = none
-  @news = match search.shortest_way_home(@lab) {
-    some([pair, ..]) => :hinted(pair)
-    else => :no_way_home
-  }
+  @hint = search.shortest_way_home(@lab)?.first()
+  @news = if @hint is none { :no_way_home } else { :hinted }
 }
 
 // Goes back just far enough that there's a way home again. The start always has one.
-pub fn Game.rescue(edit self) {
+fn Game.rescue(edit self) {
   var steps = 0
   while search.shortest_way_home(@lab) is none and @history.undo(edit @lab) { steps += 1 }
   if steps == 0 { return }
   @had_help = true
-  @picked = none
-  @news = :went_back(steps)
+  @arrive(:went_back(steps))
 }
 
 // Somebody who isn't home, and has used up everyone that they could have swapped with.
@@ -125,6 +146,18 @@ pub fn Game.stranded(self) -> Seat? {
 pub fn Game.is_stuck(self) -> Bool {
   not @lab.is_solved()
     and (@stranded() is not none or @lab.pairs().all(pair => @lab.after([pair]) is none))
+}
+
+// Each swap so far, with the pair's words before it and after it.
+pub fn Game.log(self) -> List<Entry> {
+  var lab = @lesson.start(), entries = List<Entry>()
+  for pair in @lab.swaps {
+    before = lab.words_of(pair)
+    lab = lab.after([pair]) else panic("the machine took this pair before")
+    entries.push(Entry { before, after: lab.words_of(pair) })
+  }
+
+  entries
 }
 
 pub fn Game.is_at_par(self) -> Bool { @lab.swaps.size <= @lesson.par() }

@@ -1,6 +1,6 @@
 import ./term
 import ./samples { bell_and_pat, pair }
-import ./spelling { Word, vowels_of }
+import ./spelling { vowels_of }
 
 fn game_with(teachers: [Word], goggles: Size) -> Game {
   Game(Lesson.of(bell_and_pat(teachers, goggles)) else panic("there's no way home"))
@@ -55,7 +55,7 @@ test "a hint costs a star, and so does a longer way home" {
   expect game.stars() == 0
   var helped = copy game
   helped.ask_for_hint()
-  expect helped.news == :hinted(pair(2, 3))
+  expect helped.hint == pair(2, 3)
   helped.pick_all([2, 3])
   game.pick_all([2, 3])
   expect game.stars() == 2 and helped.stars() == 1
@@ -110,7 +110,7 @@ test "whatever the player does, no vowel is lost, and help leads home" (
   game.rescue()
   while not game.lab.is_solved() {
     game.ask_for_hint()
-    :hinted(next) = game.news else panic("the hints ran out")
+    next = game.hint else panic("the hints ran out")
     game.pick_all([next.first, next.second])
     expect game.news == :swapped(next)
   }

@@ -75,6 +75,17 @@ pub fn Lab.new(roll: Roll) -> Lab {
 
 pub fn Lab.is_home(self, seat: Seat) -> Bool { @words[seat] == @roll.names()[seat] }
 
+pub fn Lab.count_home(self) -> Int {
+  var count = 0
+  for seat in 0..@words.size {
+    if @is_home(seat) { count += 1 }
+  }
+
+  count
+}
+
+pub fn Lab.words_of(self, pair: Pair) -> (Word, Word) { (@words[pair.first], @words[pair.second]) }
+
 pub fn Lab.is_solved(self) -> Bool { @words == @roll.names() }
 
 // Every pair that the accident didn't handle, which is every pair with a teacher in it.
@@ -120,7 +131,7 @@ pub fn Lab.preview(self, pair: Pair) -> (Word, Word) {
   if @swaps.has(pair) { fail Refusal.already_swapped }
   if not @has_goggles_for(pair) { fail Refusal.no_goggles }
 
-  (a, b) = (@words[pair.first], @words[pair.second])
+  (a, b) = @words_of(pair)
   if vowels_of(a) == vowels_of(b) { fail Refusal.same_vowels }
   (new_a, new_b) = exchange(a, b) else fail Refusal.uneven
   if not is_listed(new_a) { fail Refusal.unlisted(new_a) }

@@ -32,6 +32,10 @@
   outline-offset: 5px;
 }
 
+.is-hinted {
+  box-shadow: 0 0 0 0.3em var(--gold), 0 0 1.6em var(--gold);
+}
+
 .body[aria-pressed="true"] {
   translate: 0 -0.5em;
   rotate: -1.5deg;

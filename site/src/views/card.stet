@@ -24,6 +24,7 @@ pub view Card(game: Game, seat: Seat, on.pick) {
     id="seat-{seat}"
     class="body plain"
     class.is-home={@lab.is_home(seat)}
+    class.is-hinted={game.hint is some(pair) and pair.has(seat)}
     class.is-refused={@outlook is some(:refuses(_))}
     aria-label="{if @is_pupil { "Pupil" } else { "Teacher" }} {@word}"
     aria-describedby="outlook-{seat} tag-{seat} fits-{seat}"

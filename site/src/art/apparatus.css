@@ -1,0 +1,30 @@
+.apparatus {
+  display: block;
+  width: 100%;
+}
+
+.arc {
+  fill: none;
+  stroke: #13b5d1;
+  stroke-width: 2.5;
+  stroke-linejoin: round;
+  stroke-dasharray: 14 5;
+}
+
+@media (prefers-reduced-motion: no-preference) {
+  .arc {
+    animation: crackle 0.5s linear infinite;
+  }
+
+  .bobbing {
+    animation: bob 1.1s ease-in-out infinite alternate;
+  }
+}
+
+@keyframes crackle {
+  to { stroke-dashoffset: -38; }
+}
+
+@keyframes bob {
+  to { translate: 0 -6px; }
+}

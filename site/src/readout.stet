@@ -1,0 +1,58 @@
+// What the machine says on its screen.
+import ./rules/game { Game }
+import ./rules/lab { Lab, Pair, Refusal }
+import ./rules/roll { Seat }
+import ./rules/standing
+
+pub fn readout(game: Game, tip: Str) -> Text {
+  lab = game.lab
+  if lab.is_solved() { return "Everyone is back in the right body!" }
+  if game.news is :refused(pair, refusal) { return "Refused. {reason(lab, pair, refusal)}" }
+  if game.picked is some(seat) { return about_pick(lab, seat) }
+  if game.stranded() is some(seat) {
+    return "Dead end. {lab.words[seat]} isn't home, and has nobody left to swap with."
+  }
+
+  if game.is_stuck() { return "Dead end. There isn't a pair left that I can take." }
+  if game.hint is some(pair) { return "Try {both(lab, pair)}." }
+
+  match game.news {
+    :swapped(pair) => about_swap(lab, pair)
+    :went_back(swaps) => "I've turned the clock back {swaps.with_noun("swap", "swaps")}."
+    :no_way_home => "There's no way home from here."
+    else => if lab.swaps.is_empty() { tip } else { "Pick two to swap." }
+  }
+}
+
+fn about_pick(lab: Lab, seat: Seat) -> Text {
+  word = lab.words[seat]
+  if not standing.can_swap(lab, seat) { return "{word} can't swap with anyone just now." }
+  partner = if lab.roll.is_pupil(seat) { "a teacher" } else { "a pupil or another teacher" }
+  "{word} is wired up. Now pick {partner}."
+}
+
+fn about_swap(lab: Lab, pair: Pair) -> Text {
+  (first, second) = lab.words_of(pair)
+  match (lab.is_home(pair.first), lab.is_home(pair.second)) {
+    (true, true) => "Zap! {first} and {second} are both home."
+    (true, false) => "Zap! {first} is home. Now what about {second}?"
+    (false, true) => "Zap! {second} is home. Now what about {first}?"
+    (false, false) => "Zap! They answer to {first} and {second} now."
+  }
+}
+
+fn reason(lab: Lab, pair: Pair, refusal: Refusal) -> Text {
+  match refusal {
+    :both_pupils => "{both(lab, pair)} were in the accident together. Pick a teacher."
+    :already_swapped => "I've handled {both(lab, pair)} before."
+    :no_goggles => "There aren't enough goggles to draft another teacher."
+    :uneven => "{both(lab, pair)} don't have the same number of vowels."
+    :same_vowels => "{both(lab, pair)} have the same vowels, so nothing would change."
+    :unlisted(word) => "{word} isn't in my list of words."
+  }
+}
+
+fn both(lab: Lab, pair: Pair) -> Text {
+  (first, second) = lab.words_of(pair)
+  "{first} and {second}"
+}

@@ -1,0 +1,54 @@
+// The machine's cabinet, with its screen, its counters and its buttons.
+import icons { Icon }
+import ../art/apparatus { Apparatus }
+import ../art/vowel { Expression }
+import ../readout { readout }
+import ../rules/game { Game, Move }
+
+pub view Machine(game: Game, tip: Str, on.move: Move) {
+  live is_lost = game.is_stuck() or game.news == :no_way_home
+  live jars = in_jars(game)
+
+  <section class="machine" aria-label="The machine">
+    <div class="top"><Apparatus left={@jars.0} right={@jars.1}/></div>
+    <div class="cabinet" tabindex="-1">
+      <p class="screen" class.alarm={@is_lost or game.news is :refused(_, _)} role="status">
+        {readout(game, tip)}
+      </p>
+      <Counters game={game}/>
+      <div class="buttons">
+        <button disabled={not game.can_undo()} on.click={on.move(:undo)}>
+          <Icon name={icons.undo_2}/>"Undo"
+        </button>
+        <button disabled={not game.can_redo()} on.click={on.move(:redo)}>
+          <Icon name={icons.redo_2}/>"Redo"
+        </button>
+        <button disabled={game.lab.swaps.is_empty()} on.click={on.move(:start_again)}>
+          <Icon name={icons.rotate_ccw}/>"Restart"
+        </button>
+        <button class="help" on.click={on.move(if @is_lost { :rescue } else { :hint })}>
+          <Icon name={if @is_lost { icons.life_buoy } else { icons.lightbulb }}/>
+          if @is_lost { "Rescue" } else { "Hint" }
+        </button>
+      </div>
+    </div>
+  </section>
+}
+
+view Counters(game: Game) {
+  live lab = game.lab
+
+  <dl class="counters">
+    <div><dt>"Home"</dt><dd>"{@lab.count_home()}/{@lab.words.size}"</dd></div>
+    <div><dt>"Swaps"</dt><dd>"{@lab.swaps.size}"</dd></div>
+    <div><dt>"Par"</dt><dd>"{game.lesson.par()}"</dd></div>
+  </dl>
+}
+
+// The jars hold the vowels of whoever is picked, or else of the pair that has just swapped.
+fn in_jars(game: Game) -> (Expression?, Expression?) {
+  if game.picked is some(seat) { return (Expression.of(game.lab.words[seat]), none) }
+  :swapped(pair) = game.news else return (none, none)
+  (first, second) = game.lab.words_of(pair)
+  (Expression.of(first), Expression.of(second))
+}

@@ -1,0 +1,41 @@
+.tape {
+  margin-inline: 0.7rem;
+  padding: 0.7rem 0.5rem 1.1rem;
+  background: linear-gradient(rgb(0 0 0 / 0.14), transparent 0.6rem), white;
+  font: 0.75rem / 1.6 ui-monospace, Menlo, Consolas, monospace;
+  /* The bottom edge is torn off. */
+  mask: conic-gradient(from 135deg at 50% calc(100% - 0.4rem), transparent 90deg, black 0) 0 0 / 0.8rem 100%;
+}
+
+h3,
+p {
+  margin: 0;
+  font: inherit;
+  text-align: center;
+}
+
+h3 {
+  font-weight: 700;
+  letter-spacing: 0.1em;
+  text-transform: uppercase;
+}
+
+p {
+  font-size: 0.68rem;
+}
+
+ol {
+  margin: 0;
+  padding: 0;
+  list-style: none;
+}
+
+li {
+  margin: 0;
+  border-top: 1px dashed #d5cdbd;
+  text-align: center;
+}
+
+li span {
+  white-space: nowrap;
+}
