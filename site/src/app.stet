@@ -1,6 +1,32 @@
-import ./rules/term
+import site
+import ./rules/catalogue { ClassId }
+import ./saved
 import ./views/classroom { Classroom }
 
-view Page() {
-  <div class="school light"><Classroom period={term.periods[0]}/></div>
+const config = site.Config { base: "./" }
+
+// An address with no class in it opens this one. It's fixed when the page loads, so that finishing
+// a class doesn't whisk it away.
+var usual_class = saved.progress.next_class() else ClassId.timetabled(1)
+
+view Page(class: Text? = none) at "/" {
+  live id = if class is some(code) { ClassId.parse(code) } else { @usual_class }
+  live period = @id?.period()
+
+  <div class="school light">
+    if @id is some(id) and @period is some(period) {
+      <title>"{period.title} · Back in the Wrong Body"</title>
+      <Classroom key={id.code()} id={id} period={period}/>
+    } else {
+      <NoSuchClass/>
+    }
+  </div>
+}
+
+view NoSuchClass() {
+  <title>"Back in the Wrong Body"</title>
+  <main class="empty">
+    <h2>"There's no such class."</h2>
+    <a class="button primary" href="/">"Back to the science room"</a>
+  </main>
 }

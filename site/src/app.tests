@@ -70,3 +70,62 @@ test "a hint lights up a pair until they swap" with test_tabs {
   pick(tab, "TEN")
   expect tab.count(css(".is-hinted")) == 0
 }
+
+test "a link opens its class, and a bad link says so" with test_tabs {
+  tab = open_tab("/?class=2")
+  expect words(tab) == "CHAMP DIG BOT CUT MOSS"
+  tab.visit("/?class=13")
+  expect tab.is_visible("There's no such class.")
+  tab.click("Back to the science room")
+  expect words(tab) == "BALL PET TEN"
+}
+
+test "a dead end is announced, and Rescue goes back to where there's a way home" with test_tabs {
+  tab = open_tab("/?class=3")
+  pick(tab, "PAN MISS BEG FLOCK MASS FLECK BOG MESS")
+  expect screen(tab) == "Dead end. BEG isn't home, and has nobody left to swap with."
+  tab.click("Rescue")
+  expect words(tab) == "BOG PIN MASS FLECK" and tab.is_visible("Hint")
+}
+
+test "a hint finds a dead end that doesn't show yet" with test_tabs {
+  tab = open_tab("/?class=3")
+
+  // PAN can't mind the O, so BEG mustn't be the one who takes the I.
+  pick(tab, "BEG MISS")
+  expect screen(tab) == "Zap! They answer to BIG and MESS now."
+  tab.click("Hint")
+  expect screen(tab) == "There's no way home from here."
+  expect tab.is_visible("Rescue")
+}
+
+test "an unfinished class is still there after a reload, and can be undone" with test_tabs {
+  tab = open_tab("/?class=3")
+  pick(tab, "BEG MISS PAN MESS")
+  tab.visit("/?class=1")
+  expect words(tab) == "BALL PET TEN"
+  tab.visit("/?class=3")
+  tab.reload()
+  expect words(tab) == "BIG PEN MASS FLOCK"
+  tab.click("Restart")
+  expect words(tab) == "BEG PAN MISS FLOCK"
+}
+
+test "the next visit starts at the first unfinished class" with test_tabs {
+  tab = open_tab("/")
+  pick(tab, "BALL TEN TAN PET")
+  expect words(tab) == "BELL PAT TEN"
+  tab.reload()
+  expect words(tab) == "CHAMP DIG BOT CUT MOSS"
+}
+
+test "a saved attempt that breaks the rules is dropped" with test_tabs {
+  tab = open_tab("/")
+  tab.store(
+    :local,
+    "progress",
+    `{"attempts":{"1":{"swaps":[{"first":0,"second":1}],"had_help":false}}}`,
+  )
+  tab.reload()
+  expect words(tab) == "BALL PET TEN" and counters(tab) == ["1/3", "0", "2"]
+}

@@ -4,6 +4,10 @@ import ./term { Period }
 
 pub type ClassId = timetabled(number: Int) | surprise(level: Level, seed: u32)
 
+pub fn ClassId.timetable() -> List<ClassId> {
+  List.filled_by(term.periods.size, index => ClassId.timetabled(index + 1))
+}
+
 // Such as "3" or "juniors-4821".
 pub fn ClassId.code(self) -> Text {
   match self {

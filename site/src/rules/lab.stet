@@ -1,10 +1,12 @@
 // The machine, and everyone standing round it. Only `Lab.swap` changes a word.
+import json { Json }
 import ./roll { Roll, Seat }
 import ./spelling { Word, exchange, share_consonants, vowels_of }
 import ./words { is_listed }
 
 // The lower seat comes first, so two bodies make the same pair whichever was picked first.
 pub data Pair { first: Seat, second: Seat } where first < second
+pub Pair is Json
 
 pub fn Pair.between(a: Seat, b: Seat) -> Pair? {
   claim (result is none) == (a == b)

@@ -1,17 +1,25 @@
 // One class being played.
-import ../rules/game { Game }
+import ../rules/catalogue { ClassId }
+import ../rules/game { Move }
 import ../rules/term { Period }
+import ../saved
 import ./board { Board }
 import ./machine { Machine }
 import ./tape { Tape }
 
-pub view Classroom(period: Period) {
-  var game = Game(period.lesson)
+pub view Classroom(id: ClassId, period: Period) {
+  var game = saved.progress.resume(id, period.lesson)
+
+  fn play(move: Move) {
+    before = (@game.lab.swaps, @game.had_help)
+    @game.play(move)
+    if (@game.lab.swaps, @game.had_help) != before { saved.record(id, @game) }
+  }
 
   <main class="classroom">
-    <Board game={@game} on.pick={@game.play(:pick(value))}/>
+    <Board game={@game} on.pick={play(:pick(value))}/>
     <div class="bench">
-      <Machine game={@game} tip={period.tip} on.move={@game.play(value)}/>
+      <Machine game={@game} tip={period.tip} on.move={play(value)}/>
       <Tape game={@game}/>
     </div>
   </main>

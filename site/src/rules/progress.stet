@@ -1,0 +1,53 @@
+// What the browser remembers between visits.
+import json { Json }
+import ./catalogue { ClassId }
+import ./game { Game }
+import ./lab { Pair }
+import ./lesson { Lesson }
+
+pub type Stars = Int where 0 <= it <= 3
+
+data Attempt { swaps: List<Pair>, had_help: Bool }
+Attempt is Json
+
+// Both maps are keyed by the class's code.
+pub type Progress { best: Map<Text, Stars> = Map(), attempts: Map<Text, Attempt> = Map() }
+pub Progress is Json
+
+// Surprise classes never run out, so only the latest attempts are kept.
+const most_attempts = 40
+
+pub fn Progress.new() -> Progress { Progress {} }
+
+pub fn Progress.stars(self, id: ClassId) -> Stars { @best.get(id.code()) else 0 }
+
+pub fn Progress.resume(self, id: ClassId, lesson: Lesson) -> Game {
+  attempt = @attempts.get(id.code()) else return Game(lesson)
+  Game.resume(lesson, attempt.swaps, attempt.had_help)
+}
+
+// A finished attempt is forgotten, so that class starts afresh when it's next opened.
+pub fn Progress.record(edit self, id: ClassId, game: Game) {
+  // Playing a class again never costs a star, there or anywhere else.
+  claim every code, stars in old @best { @best.get(code) is some(now) and now >= stars }
+
+  code = id.code()
+  @attempts.retain((other, _) => other != code)
+  if not game.lab.is_solved() {
+    @attempts[code] = Attempt { swaps: game.lab.swaps, had_help: game.had_help }
+  } else if id is :timetabled(_) {
+    @best[code] = max(@stars(id), game.stars())
+  }
+
+  if @attempts.size > most_attempts {
+    oldest = @attempts.keys()[0]
+    @attempts.retain((other, _) => other != oldest)
+  }
+}
+
+// The first class on the timetable that hasn't been finished, if there is one.
+pub fn Progress.next_class(self) -> ClassId? {
+  ClassId.timetable().first_where(id => @stars(id) == 0)
+}
+
+pub fn Progress.total_stars(self) -> Int { ClassId.timetable().sum(id => Int(@stars(id))) }

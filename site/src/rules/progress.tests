@@ -1,0 +1,32 @@
+import ./term
+
+const first = ClassId.timetabled(1)
+
+fn played(seats: [Size], takes_hint: Bool = false) -> Game {
+  var game = Game(term.periods[0].lesson)
+  if takes_hint { game.play(:hint) }
+  for seat in seats { game.play(:pick(seat)) }
+  game
+}
+
+test "the best result is kept, and a finished class starts afresh" {
+  var progress = Progress()
+  expect progress.next_class() == first
+  progress.record(first, played([0, 2, 1, 2], takes_hint: true))
+  expect progress.stars(first) == 2
+  progress.record(first, played([0, 2, 1, 2]))
+  progress.record(first, played([0, 2, 1, 2], takes_hint: true))
+  expect progress.total_stars() == 3 and progress.next_class() == ClassId.timetabled(2)
+  expect progress.resume(first, term.periods[0].lesson) == played([])
+}
+
+test "only the latest attempts are kept" {
+  var progress = Progress()
+  for seed in 0..50 {
+    progress.record(:surprise(:infants, u32(seed)), played([]))
+    if seed == 30 { progress.record(first, played([0, 2])) }
+  }
+
+  expect progress.attempts.size == 40 and not progress.attempts.has("infants-0")
+  expect progress.resume(first, term.periods[0].lesson).lab.words == ["BELL", "PET", "TAN"]
+}
