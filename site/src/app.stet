@@ -2,6 +2,7 @@ import site
 import ./rules/catalogue { ClassId }
 import ./saved
 import ./views/classroom { Classroom }
+import ./views/top_bar { TopBar }
 
 const config = site.Config { base: "./" }
 
@@ -14,6 +15,7 @@ view Page(class: Text? = none) at "/" {
   live period = @id?.period()
 
   <div class="school light">
+    <TopBar id={@id} title={@period?.title else ""}/>
     if @id is some(id) and @period is some(period) {
       <title>"{period.title} · Back in the Wrong Body"</title>
       <Classroom key={id.code()} id={id} period={period}/>

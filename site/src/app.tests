@@ -129,3 +129,27 @@ test "a saved attempt that breaks the rules is dropped" with test_tabs {
   tab.reload()
   expect words(tab) == "BALL PET TEN" and counters(tab) == ["1/3", "0", "2"]
 }
+
+test "the timetable shows each class's stars, and opens the one that's chosen" with test_tabs {
+  tab = open_tab("/")
+  tab.click("Hint")
+  pick(tab, "BALL TEN TAN PET")
+  tab.click("Timetable")
+  expect tab.is_visible("2 of 36 stars")
+  expect tab.count(css(".classes li:first-child .earned")) == 2
+    and tab.count(css(".classes .earned")) == 2
+  expect tab.texts(css(".classes small"))[..4] == ["par 2", "par 3", "par 5", "par 5"]
+  tab.click(css(".classes li:nth-child(4) a"))
+  expect words(tab) == "BOOT PAIL BREAD MOAN" and tab.count(css("dialog")) == 0
+  tab.back()
+  expect words(tab) == "BALL PET TEN"
+}
+
+test "a surprise class is the same for a friend who follows its link" with test_tabs {
+  tab = open_tab("/")
+  tab.click("Timetable")
+  tab.click("Juniors")
+  expect tab.count(css(".body")) == 8
+  friend = open_tab(tab.address(), browser: "friend")
+  expect words(friend) == words(tab)
+}

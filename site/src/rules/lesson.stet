@@ -5,7 +5,7 @@ import ./search
 
 // It holds a finished game as its evidence. A Lab only ever changes by a swap that the machine
 // allows, so the swaps in this one are a legal way home.
-pub type Lesson { finished: Lab }
+pub type Lesson { pub readonly finished: Lab }
   claim @finished.words == @finished.roll.names()
 
 // It's none unless a way home is found, and the machine then takes every step of it.
