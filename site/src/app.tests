@@ -1,4 +1,4 @@
-import test_tabs { css, open_tab }
+import test_tabs { css, open_tab, wait }
 import ./playing { counters, pick, screen, words }
 
 test "the first class starts just after the accident" with test_tabs {
@@ -152,4 +152,58 @@ test "a surprise class is the same for a friend who follows its link" with test_
   expect tab.count(css(".body")) == 8
   friend = open_tab(tab.address(), browser: "friend")
   expect words(friend) == words(tab)
+}
+
+test "a finished class gets its report, and leads on to the next" with test_tabs {
+  tab = open_tab("/")
+  pick(tab, "BALL TEN TAN PET")
+  expect tab.is_disabled("Undo") and not tab.is_visible("Class dismissed!")
+  wait(2s)
+  expect tab.is_visible("Class dismissed!")
+  expect tab.texts(css(".marks li:has(.earned)"))
+    == ["Everyone is home", "2 swaps, the fewest possible", "All your own work"]
+  tab.click("Next class")
+  expect words(tab) == "CHAMP DIG BOT CUT MOSS" and not tab.is_visible("Class dismissed!")
+}
+
+test "a hint still costs its star after a restart and a reload, but not the next time"
+    with test_tabs {
+  tab = open_tab("/?class=1")
+  tab.click("Hint")
+  pick(tab, "BALL TEN")
+  tab.click("Restart")
+  tab.reload()
+  pick(tab, "BALL TEN TAN PET")
+  wait(2s)
+  expect tab.texts(css(".marks li:not(:has(.earned))")) == ["The machine helped"]
+  tab.click("Play again")
+  pick(tab, "BALL TEN TAN PET")
+  wait(2s)
+  expect tab.count(css(".marks .earned")) == 3
+}
+
+test "restarting before the report is due calls it off" with test_tabs {
+  tab = open_tab("/")
+  pick(tab, "BALL TEN TAN PET")
+  tab.click("Restart")
+  wait(5s)
+  expect words(tab) == "BALL PET TEN" and tab.count(css("dialog")) == 0
+}
+
+test "hints lead through the whole term at par, and on to a surprise" with test_tabs {
+  set_time_limit(120s)
+  tab = open_tab("/")
+  for par in [2, 3, 5, 5, 6, 6, 6, 8, 8, 9, 9, 10] {
+    for _ in 0..par {
+      tab.click("Hint")
+      pick(tab, tab.texts(css(".is-hinted .word")).join(" "))
+    }
+
+    expect screen(tab) == "Everyone is back in the right body!"
+    tab.click("Next")
+  }
+
+  expect tab.address().contains("class=seniors-")
+  tab.click("Timetable")
+  expect tab.is_visible("24 of 36 stars")
 }

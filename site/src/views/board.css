@@ -75,3 +75,13 @@ li {
     width: 9em;
   }
 }
+
+@media (prefers-reduced-motion: no-preference) {
+  .is-solved li {
+    animation: cheer 0.5s calc(0.7s + var(--seat) * 60ms) 2;
+  }
+}
+
+@keyframes cheer {
+  40% { translate: 0 -1.2em; rotate: 2deg; }
+}

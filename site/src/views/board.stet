@@ -7,7 +7,11 @@ import ./card { Card }
 pub view Board(game: Game, on.pick: Seat) {
   live roll = game.lab.roll
 
-  <div class="board" style.--columns={max(@roll.pupils.size, @roll.teachers.size)}>
+  <div
+    class="board"
+    class.is-solved={game.lab.is_solved()}
+    style.--columns={max(@roll.pupils.size, @roll.teachers.size)}
+  >
     <section aria-labelledby="pupils">
       <header>
         <h3 id="pupils">"Pupils"</h3>
@@ -28,7 +32,7 @@ pub view Board(game: Game, on.pick: Seat) {
 view Row(game: Game, from: Seat, to: Seat, on.pick: Seat) {
   <ul>
     for seat in from..to {
-      <li><Card game={game} seat={seat} on.pick={on.pick(seat)}/></li>
+      <li style.--seat={seat}><Card game={game} seat={seat} on.pick={on.pick(seat)}/></li>
     }
   </ul>
 }

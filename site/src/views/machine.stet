@@ -5,8 +5,16 @@ import ../art/vowel { Expression }
 import ../readout { readout }
 import ../rules/game { Game, Move }
 
-pub view Machine(game: Game, tip: Str, on.move: Move) {
+// The gold button offers whatever is most useful. It stays one button, so it keeps the focus.
+table Help | label: Str | icon: icons.Drawing | move: Move? {
+  hint     | "Hint"     | icons.lightbulb     | :hint
+  rescue   | "Rescue"   | icons.life_buoy     | :rescue
+  next     | "Next"     | icons.arrow_right   | none
+}
+
+pub view Machine(game: Game, tip: Str, on.move: Move, on.next) {
   live is_lost = game.is_stuck() or game.news == :no_way_home
+  live help: Help = if game.lab.is_solved() { :next } else if @is_lost { :rescue } else { :hint }
   live jars = in_jars(game)
 
   <section class="machine" aria-label="The machine">
@@ -26,9 +34,11 @@ pub view Machine(game: Game, tip: Str, on.move: Move) {
         <button disabled={game.lab.swaps.is_empty()} on.click={on.move(:start_again)}>
           <Icon name={icons.rotate_ccw}/>"Restart"
         </button>
-        <button class="help" on.click={on.move(if @is_lost { :rescue } else { :hint })}>
-          <Icon name={if @is_lost { icons.life_buoy } else { icons.lightbulb }}/>
-          if @is_lost { "Rescue" } else { "Hint" }
+        <button
+          class="help"
+          on.click={if @help.move is some(move) { on.move(move) } else { on.next() }}
+        >
+          <Icon name={@help.icon}/>{@help.label}
         </button>
       </div>
     </div>

@@ -1,19 +1,11 @@
 // The dialog for choosing a class.
-import router
 import ../art/class_photo { ClassPhoto }
+import ../going { open_surprise }
 import ../rules/catalogue { ClassId }
 import ../rules/intake { Level }
 import ../saved
 import ./notice { Notice }
 import ./stars { StarRow }
-
-// Seeds stay short, so that a class's number is easy to pass on.
-const seed_count = 100_000
-
-pub fn open_surprise(level: Level) {
-  id = ClassId.surprise(level, u32(Random.below(seed_count)))
-  router.push("?class={id.code()}")
-}
 
 pub view Timetable(current: ClassId?, on.close) {
   live classes = ClassId.timetable()
