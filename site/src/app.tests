@@ -207,3 +207,15 @@ test "hints lead through the whole term at par, and on to a surprise" with test_
   tab.click("Timetable")
   expect tab.is_visible("24 of 36 stars")
 }
+
+test "an undo cuts a flight short, and leaves nobody without a face" with test_tabs {
+  tab = open_tab("/")
+  pick(tab, "BALL TEN")
+  expect tab.texts(css(".is-vacant .word")) == ["BELL", "TAN"] and tab.count(css(".traveller")) == 2
+  tab.click("Undo")
+  expect tab.count(css(".is-vacant, .flight")) == 0
+  tab.click("Redo")
+  expect tab.count(css(".is-vacant")) == 2
+  wait(1s)
+  expect tab.count(css(".is-vacant, .flight")) == 0
+}

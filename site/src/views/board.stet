@@ -1,10 +1,11 @@
 // The blackboard, with a row of pupils and a row of teachers.
 import ../art/portrait { Goggles }
 import ../rules/game { Game }
+import ../rules/lab { Pair }
 import ../rules/roll { Seat }
 import ./card { Card }
 
-pub view Board(game: Game, on.pick: Seat) {
+pub view Board(game: Game, flying: Pair?, on.pick: Seat) {
   live roll = game.lab.roll
 
   <div
@@ -17,22 +18,35 @@ pub view Board(game: Game, on.pick: Seat) {
         <h3 id="pupils">"Pupils"</h3>
         <p>"can never swap with each other"</p>
       </header>
-      <Row game={game} from={0} to={@roll.pupils.size} on.pick={on.pick(value)}/>
+      <Row game={game} flying={flying} from={0} to={@roll.pupils.size} on.pick={on.pick(value)}/>
     </section>
     <section aria-labelledby="teachers">
       <header>
         <h3 id="teachers">"Teachers"</h3>
         <SpareGoggles count={@roll.goggles - game.lab.drafted.size}/>
       </header>
-      <Row game={game} from={@roll.pupils.size} to={game.lab.words.size} on.pick={on.pick(value)}/>
+      <Row
+        game={game}
+        flying={flying}
+        from={@roll.pupils.size}
+        to={game.lab.words.size}
+        on.pick={on.pick(value)}
+      />
     </section>
   </div>
 }
 
-view Row(game: Game, from: Seat, to: Seat, on.pick: Seat) {
+view Row(game: Game, flying: Pair?, from: Seat, to: Seat, on.pick: Seat) {
   <ul>
     for seat in from..to {
-      <li style.--seat={seat}><Card game={game} seat={seat} on.pick={on.pick(seat)}/></li>
+      <li style.--seat={seat}>
+        <Card
+          game={game}
+          seat={seat}
+          is_vacant={flying is some(pair) and pair.has(seat)}
+          on.pick={on.pick(seat)}
+        />
+      </li>
     }
   </ul>
 }

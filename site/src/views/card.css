@@ -142,3 +142,37 @@
   color: #8f1d1d;
   font-weight: 700;
 }
+
+@media (prefers-reduced-motion: no-preference) {
+  .body :global(.backdrop) {
+    transition: fill 0.3s;
+  }
+
+  .word :global(.vowel) {
+    transition: scale 0.35s cubic-bezier(0.3, 1.9, 0.6, 1);
+  }
+
+  .is-vacant :global(.backdrop) {
+    fill: #aab4b6;
+    transition: none;
+  }
+
+  .is-vacant :global(.face) {
+    opacity: 0;
+  }
+
+  .is-vacant .word :global(.vowel) {
+    scale: 0;
+    transition: none;
+  }
+
+  .body :global(.eye) {
+    transform-origin: 0 50px;
+    animation: blink 6s calc(var(--seat) * -1.7s) infinite;
+  }
+}
+
+@keyframes blink {
+  97%, to { scale: 1; }
+  98.5% { scale: 1 0.1; }
+}

@@ -10,7 +10,8 @@ import ../rules/standing { Outlook }
 import ../rules/words { clue_of }
 import ./letters { Letters }
 
-pub view Card(game: Game, seat: Seat, on.pick) {
+// A body is vacant while its new vowels are on their way.
+pub view Card(game: Game, seat: Seat, is_vacant: Bool, on.pick) {
   live lab = game.lab
   live word = @lab.words[seat]
   live is_pupil = @lab.roll.is_pupil(seat)
@@ -24,6 +25,7 @@ pub view Card(game: Game, seat: Seat, on.pick) {
     id="seat-{seat}"
     class="body plain"
     class.is-home={@lab.is_home(seat)}
+    class.is-vacant={is_vacant}
     class.is-hinted={game.hint is some(pair) and pair.has(seat)}
     class.is-refused={@outlook is some(:refuses(_))}
     aria-label="{if @is_pupil { "Pupil" } else { "Teacher" }} {@word}"

@@ -2,22 +2,35 @@
 import ../going { open_class_after }
 import ../rules/catalogue { ClassId }
 import ../rules/game { Move }
+import ../rules/lab { Pair }
 import ../rules/term { Period }
 import ../saved
 import ./board { Board }
+import ./flight { Flight, flight_time }
 import ./machine { Machine }
 import ./report { Report }
 import ./tape { Tape }
 
 pub view Classroom(id: ClassId, period: Period) {
   var game = saved.progress.resume(id, period.lesson)
+  var flying: Pair? = none
   var shows_report = false
 
   fn play(move: Move) {
-    before = (@game.lab.swaps, @game.had_help)
+    before = @game
     @game.play(move)
     @shows_report = false
-    if (@game.lab.swaps, @game.had_help) != before { saved.record(id, @game) }
+    has_moved = @game.lab.swaps != before.lab.swaps
+    if has_moved or @game.had_help != before.had_help { saved.record(id, @game) }
+    if has_moved { show_move() }
+  }
+
+  action show_move() {
+    restart if running
+
+    @flying = if @game.news is :swapped(pair) { pair } else { none }
+    await sleep(flight_time)
+    @flying = none
   }
 
   // The last swap gets time to play out before the report covers it.
@@ -29,11 +42,14 @@ pub view Classroom(id: ClassId, period: Period) {
   }
 
   <main class="classroom">
-    <Board game={@game} on.pick={play(:pick(value))}/>
+    <Board game={@game} flying={@flying} on.pick={play(:pick(value))}/>
     <div class="bench">
       <Machine game={@game} tip={period.tip} on.move={play(value)} on.next={open_class_after(id)}/>
       <Tape game={@game}/>
     </div>
+    if @flying is some(pair) {
+      <Flight key={@game.lab.swaps.size} lab={@game.lab} pair={pair}/>
+    }
   </main>
   if @shows_report {
     <Report
