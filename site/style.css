@@ -17,11 +17,3 @@
   --spark: #7ff3ff;
   --gold: #ffc933;
 }
-
-.school {
-  display: grid;
-  grid-template: auto 1fr / minmax(0, 1fr);
-  min-height: 100dvh;
-  background: var(--wall);
-  color: var(--ink);
-}

@@ -2,7 +2,6 @@ import site
 import ./rules/catalogue { ClassId }
 import ./saved
 import ./views/classroom { Classroom }
-import ./views/top_bar { TopBar }
 
 const config = site.Config { base: "./" }
 
@@ -14,21 +13,17 @@ view Page(class: Text? = none) at "/" {
   live id = if class is some(code) { ClassId.parse(code) } else { @usual_class }
   live period = @id?.period()
 
-  <div class="school light">
-    <TopBar id={@id} title={@period?.title else ""}/>
-    if @id is some(id) and @period is some(period) {
-      <title>"{period.title} · Back in the Wrong Body"</title>
-      <Classroom key={id.code()} id={id} period={period}/>
-    } else {
-      <NoSuchClass/>
-    }
-  </div>
+  if @id is some(id) and @period is some(period) {
+    <Classroom key={id.code()} id={id} period={period}/>
+  } else {
+    <NoSuchClass/>
+  }
 }
 
 view NoSuchClass() {
   <title>"Back in the Wrong Body"</title>
   <main class="empty">
     <h2>"There's no such class."</h2>
-    <a class="button primary" href="/">"Back to the science room"</a>
+    <a class="button primary" href="?">"Back to the science room"</a>
   </main>
 }

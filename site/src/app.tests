@@ -219,3 +219,38 @@ test "an undo cuts a flight short, and leaves nobody without a face" with test_t
   wait(1s)
   expect tab.count(css(".is-vacant, .flight")) == 0
 }
+
+test "Names answers the clues, and is remembered" with test_tabs {
+  tab = open_tab("/")
+  tab.click("Names")
+  tab.reload()
+  expect tab.texts(css(".name")) == ["I'm really BELL", "I'm really PAT", "✓ I'm TEN"]
+  tab.click("Names")
+  expect tab.texts(css(".name"))[0] == "I'm really B_LL"
+}
+
+test "the word list can be searched" with test_tabs {
+  tab = open_tab("/")
+  tab.click("Words")
+  expect tab.count(css(".found li")) == 130
+  tab.type("Find a word", " butt")
+  expect tab.texts(css(".found li")) == ["BATTER BETTER BITTER BUTTER"]
+  tab.type("Find a word", "cep")
+  expect tab.is_visible("The machine doesn't know any such word.")
+}
+
+test "the keys unpick, undo and redo, but not from behind a dialog" with test_tabs {
+  tab = open_tab("/")
+  pick(tab, "BALL TEN PET")
+  tab.press("escape")
+  expect screen(tab) == "Pick two to swap."
+  tab.click("Rules")
+  tab.press("ctrl+z")
+  tab.click("Close")
+  expect words(tab) == "BELL PET TAN"
+  tab.reload()
+  tab.press("ctrl+z")
+  expect words(tab) == "BALL PET TEN"
+  tab.press("ctrl+shift+z")
+  expect words(tab) == "BELL PET TAN"
+}

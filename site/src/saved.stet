@@ -1,11 +1,21 @@
-// Keeps the player's progress in the browser.
+// Keeps the player's progress and settings in the browser.
+import json { Json }
 import storage
 import ./rules/catalogue { ClassId }
 import ./rules/game { Game }
 import ./rules/progress { Progress }
 
-live slot = storage.slot("progress", Progress())
+pub data Settings { shows_names: Bool = false }
+Settings is Json
 
-pub live progress = @slot.value
+live progress_slot = storage.slot("progress", Progress())
+live settings_slot = storage.slot("settings", Settings {})
 
-pub fn record(id: ClassId, game: Game) { @slot.change(it => it.record(id, game)) }
+pub live progress = @progress_slot.value
+pub live settings = @settings_slot.value
+
+pub fn record(id: ClassId, game: Game) { @progress_slot.change(it => it.record(id, game)) }
+
+pub fn toggle_names() {
+  @settings_slot.change(it => it.shows_names = not it.shows_names)
+}

@@ -8,6 +8,7 @@ import ../rules/roll { Seat }
 import ../rules/spelling { frame_of }
 import ../rules/standing { Outlook }
 import ../rules/words { clue_of }
+import ../saved
 import ./letters { Letters }
 
 // A body is vacant while its new vowels are on their way.
@@ -43,7 +44,7 @@ pub view Card(game: Game, seat: Seat, is_vacant: Bool, on.pick) {
       if @outlook is some(outlook) { <Forecast seat={seat} outlook={outlook}/> }
     </span>
     <span class="word"><Letters text={@word}/></span>
-    <NameTag lab={@lab} seat={seat} shows_name={not @is_pupil}/>
+    <NameTag lab={@lab} seat={seat} shows_name={not @is_pupil or saved.settings.shows_names}/>
     <span class="fits" id="fits-{seat}">
       <small>"fits"</small>
       for vowels in standing.fitting_vowels(@lab, seat) { <Letters text={vowels}/> }

@@ -1,3 +1,11 @@
+.school {
+  display: grid;
+  grid-template: auto 1fr / minmax(0, 1fr);
+  min-height: 100dvh;
+  background: var(--wall);
+  color: var(--ink);
+}
+
 .classroom {
   display: grid;
   grid-template-columns: minmax(0, 1fr) 18.5rem;

@@ -1,5 +1,7 @@
 // One class being played.
+import widgets/shortcuts
 import ../going { open_class_after }
+import ../keys
 import ../rules/catalogue { ClassId }
 import ../rules/game { Move }
 import ../rules/lab { Pair }
@@ -10,11 +12,13 @@ import ./flight { Flight, flight_time }
 import ./machine { Machine }
 import ./report { Report }
 import ./tape { Tape }
+import ./top_bar { TopBar }
 
 pub view Classroom(id: ClassId, period: Period) {
   var game = saved.progress.resume(id, period.lesson)
   var flying: Pair? = none
   var shows_report = false
+  var listener = shortcuts.Listener()
 
   fn play(move: Move) {
     before = @game
@@ -41,16 +45,28 @@ pub view Classroom(id: ClassId, period: Period) {
     @shows_report = true
   }
 
-  <main class="classroom">
-    <Board game={@game} flying={@flying} on.pick={play(:pick(value))}/>
-    <div class="bench">
-      <Machine game={@game} tip={period.tip} on.move={play(value)} on.next={open_class_after(id)}/>
-      <Tape game={@game}/>
-    </div>
-    if @flying is some(pair) {
-      <Flight key={@game.lab.swaps.size} lab={@game.lab} pair={pair}/>
-    }
-  </main>
+  <title>"{period.title} · Back in the Wrong Body"</title>
+  <div
+    class="school light"
+    on.keydown={if @listener.press(event, keys.commands) is some(move) { play(move) }}
+  >
+    <TopBar id={id} title={period.title}/>
+    <main class="classroom">
+      <Board game={@game} flying={@flying} on.pick={play(:pick(value))}/>
+      <div class="bench">
+        <Machine
+          game={@game}
+          tip={period.tip}
+          on.move={play(value)}
+          on.next={open_class_after(id)}
+        />
+        <Tape game={@game}/>
+      </div>
+      if @flying is some(pair) {
+        <Flight key={@game.lab.swaps.size} lab={@game.lab} pair={pair}/>
+      }
+    </main>
+  </div>
   if @shows_report {
     <Report
       game={@game}

@@ -7,7 +7,7 @@ import ../saved
 import ./notice { Notice }
 import ./stars { StarRow }
 
-pub view Timetable(current: ClassId?, on.close) {
+pub view Timetable(current: ClassId, on.close) {
   live classes = ClassId.timetable()
 
   <Notice title="Timetable" on.close={on.close()}>

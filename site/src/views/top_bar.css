@@ -21,9 +21,24 @@ h2 {
   white-space: nowrap;
 }
 
-nav {
+.tools {
   display: flex;
-  gap: 0.3rem;
+  gap: 0.15rem;
+}
+
+button {
+  padding-inline: 0.6rem;
+  color: var(--ink);
+  font-size: 0.9rem;
+}
+
+button:hover {
+  background: rgb(255 255 255 / 0.45);
+}
+
+button[aria-pressed="true"] {
+  background: var(--slate);
+  color: var(--chalk);
 }
 
 @media (max-width: 44rem) {
@@ -33,12 +48,17 @@ nav {
     padding-inline: 0.5rem;
   }
 
-  h1 {
-    width: 100%;
+  h1,
+  h2 {
+    flex: 0 0 100%;
     text-align: center;
   }
 
-  h2 {
-    font-size: 1rem;
+  button {
+    flex-direction: column;
+    gap: 0;
+    height: auto;
+    padding-block: 0.3rem;
+    font-size: 0.72rem;
   }
 }

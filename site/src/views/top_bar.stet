@@ -1,19 +1,42 @@
-import icons { Icon }
+import icons { Drawing, Icon }
 import ../rules/catalogue { ClassId }
+import ../saved
+import ./how_to_play { HowToPlay }
 import ./letters { Letters }
 import ./timetable { Timetable }
+import ./word_list { WordList }
 
-type Sheet = timetable
+type Sheet = timetable | words | help
 
-pub view TopBar(id: ClassId?, title: Str) {
+pub view TopBar(id: ClassId, title: Str) {
   var open: Sheet? = none
 
   <header class="bar">
     <h1 aria-label="Back in the Wrong Body"><Letters text="BACK IN THE WRONG BODY"/></h1>
-    <h2>{title}</h2>
-    <nav aria-label="Game">
-      <button on.click={@open = :timetable}><Icon name={icons.calendar_days}/>"Timetable"</button>
-    </nav>
+    <h2>
+      if id is :timetabled(number) { "{number}. {title}" } else { "{title}" }
+    </h2>
+    <div class="tools">
+      <Tool label="Timetable" icon={icons.calendar_days} on.click={@open = :timetable}/>
+      <Tool
+        label="Names"
+        icon={icons.tag}
+        title="Show the answer to each name tag's clue"
+        aria-pressed={saved.settings.shows_names}
+        on.click={saved.toggle_names()}
+      />
+      <Tool label="Words" icon={icons.book_open} on.click={@open = :words}/>
+      <Tool label="Rules" icon={icons.circle_question_mark} on.click={@open = :help}/>
+    </div>
   </header>
-  if @open == :timetable { <Timetable current={id} on.close={@open = none}/> }
+  match @open {
+    some(:timetable) => <Timetable current={id} on.close={@open = none}/>
+    some(:words) => <WordList on.close={@open = none}/>
+    some(:help) => <HowToPlay on.close={@open = none}/>
+    none => {}
+  }
+}
+
+view Tool(label: Str, icon: Drawing, ...button) {
+  <button class="ghost" ...><Icon name={icon}/>{label}</button>
 }
