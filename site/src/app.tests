@@ -254,3 +254,11 @@ test "the keys unpick, undo and redo, but not from behind a dialog" with test_ta
   tab.press("ctrl+shift+z")
   expect words(tab) == "BELL PET TAN"
 }
+
+test "Mute is remembered" with test_tabs {
+  tab = open_tab("/")
+  expect tab.attribute("Mute", "aria-pressed") == "false"
+  tab.click("Mute")
+  tab.reload()
+  expect tab.attribute("Mute", "aria-pressed") == "true"
+}

@@ -5,7 +5,7 @@ import ./rules/catalogue { ClassId }
 import ./rules/game { Game }
 import ./rules/progress { Progress }
 
-pub data Settings { shows_names: Bool = false }
+pub data Settings { shows_names: Bool = false, has_sound: Bool = true }
 Settings is Json
 
 live progress_slot = storage.slot("progress", Progress())
@@ -19,3 +19,5 @@ pub fn record(id: ClassId, game: Game) { @progress_slot.change(it => it.record(i
 pub fn toggle_names() {
   @settings_slot.change(it => it.shows_names = not it.shows_names)
 }
+
+pub fn toggle_sound() { @settings_slot.change(it => it.has_sound = not it.has_sound) }

@@ -7,6 +7,7 @@ import ../rules/game { Move }
 import ../rules/lab { Pair }
 import ../rules/term { Period }
 import ../saved
+import ../sound
 import ./board { Board }
 import ./flight { Flight, flight_time }
 import ./machine { Machine }
@@ -27,6 +28,7 @@ pub view Classroom(id: ClassId, period: Period) {
     has_moved = @game.lab.swaps != before.lab.swaps
     if has_moved or @game.had_help != before.had_help { saved.record(id, @game) }
     if has_moved { show_move() }
+    if saved.settings.has_sound and @game != before { sound.announce(@game) }
   }
 
   action show_move() {

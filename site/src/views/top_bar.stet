@@ -25,6 +25,12 @@ pub view TopBar(id: ClassId, title: Str) {
         aria-pressed={saved.settings.shows_names}
         on.click={saved.toggle_names()}
       />
+      <Tool
+        label="Mute"
+        icon={if saved.settings.has_sound { icons.volume_2 } else { icons.volume_x }}
+        aria-pressed={not saved.settings.has_sound}
+        on.click={saved.toggle_sound()}
+      />
       <Tool label="Words" icon={icons.book_open} on.click={@open = :words}/>
       <Tool label="Rules" icon={icons.circle_question_mark} on.click={@open = :help}/>
     </div>
