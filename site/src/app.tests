@@ -4,7 +4,7 @@ import ./playing { counters, pick, screen, words }
 test "the first class starts just after the accident" with test_tabs {
   tab = open_tab("/")
   expect tab.texts(css(".word")) == ["BALL", "PET", "TEN"]
-  expect tab.texts(css(".name")) == ["I'm really B_LL", "I'm really P_T", "✓ I'm TEN"]
+  expect tab.texts(css(".name")) == ["Really B_LL", "Really P_T", "✓ I'm TEN"]
   expect tab.texts(css(".clue"))
     == ["Rings when the lesson ends", "A gentle tap on the back", "All of your fingers"]
   expect tab.is_visible("goggles for 1 more")
@@ -224,9 +224,9 @@ test "Names answers the clues, and is remembered" with test_tabs {
   tab = open_tab("/")
   tab.click("Names")
   tab.reload()
-  expect tab.texts(css(".name")) == ["I'm really BELL", "I'm really PAT", "✓ I'm TEN"]
+  expect tab.texts(css(".name")) == ["Really BELL", "Really PAT", "✓ I'm TEN"]
   tab.click("Names")
-  expect tab.texts(css(".name"))[0] == "I'm really B_LL"
+  expect tab.texts(css(".name"))[0] == "Really B_LL"
 }
 
 test "the word list can be searched" with test_tabs {
@@ -261,4 +261,12 @@ test "Mute is remembered" with test_tabs {
   tab.click("Mute")
   tab.reload()
   expect tab.attribute("Mute", "aria-pressed") == "true"
+}
+
+test "the largest classes fit a phone, with the machine always in view" with test_tabs {
+  tab = open_tab("/?class={each(8, 12)}")
+  tab.resize(360, 700)
+  expect not tab.overflows_horizontally(css("html"))
+  screen_box = tab.bounding_box(css(".screen"))
+  expect screen_box.y + screen_box.height < 700.0
 }

@@ -7,7 +7,7 @@ pub view Portrait(looks: Looks, expression: Expression, has_goggles: Bool = fals
   <svg
     class="portrait"
     viewBox="0 0 120 100"
-    preserveAspectRatio="xMidYMax slice"
+    preserveAspectRatio="xMidYMid slice"
     aria-hidden="true"
   >
     <rect class="backdrop" width="120" height="100" fill={expression.eyes.color}/>

@@ -30,7 +30,7 @@ pub type Game {
   history: undo.History<Lab> = undo.History.new(),
 }
 
-pub fn Game.new(lesson: Lesson) -> Game { Game { lesson, lab: lesson.start() } }
+pub fn Game.new(take lesson: Lesson) -> Game { Game { lab: lesson.start(), lesson } }
 
 // Goes on with a saved attempt. That may be from an older page, so the machine checks each swap.
 pub fn Game.resume(lesson: Lesson, swaps: [Pair], had_help: Bool) -> Game {
@@ -153,7 +153,7 @@ pub fn Game.log(self) -> List<Entry> {
   var lab = @lesson.start(), entries = List<Entry>()
   for pair in @lab.swaps {
     before = lab.words_of(pair)
-    lab = lab.after([pair]) else panic("the machine took this pair before")
+    lab.swap(pair) catch _ { panic("the machine took this pair before") }
     entries.push(Entry { before, after: lab.words_of(pair) })
   }
 

@@ -72,7 +72,7 @@ pub fn Lab.new(roll: Roll) -> Lab {
   claim result.roll == roll and result.words == roll.first_words()
   claim result.swaps.is_empty() and result.drafted.is_empty()
 
-  Lab { roll, words: roll.first_words(), swaps: [], drafted: [] }
+  Lab { roll: copy roll, words: roll.first_words(), swaps: [], drafted: [] }
 }
 
 pub fn Lab.is_home(self, seat: Seat) -> Bool { @words[seat] == @roll.names()[seat] }

@@ -9,7 +9,7 @@ pub data Period { title: Text, tip: Text, lesson: Lesson }
 pub const periods: List<Period> = [
   Period {
     title: "The Accident",
-    tip: "BELL and PAT now answer to BALL and PET. Pick BALL, then pick the teacher.",
+    tip: "BELL and PAT have swapped vowels, and now answer to BALL and PET. Pick BALL, then the teacher.",
     lesson: lesson("BELL PAT", [1, 0], "TEN", 1),
   },
   Period {

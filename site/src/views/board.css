@@ -1,8 +1,7 @@
 .board {
   container-type: inline-size;
   display: grid;
-  align-content: space-evenly;
-  gap: 0.75rem;
+  grid-template-columns: 1fr auto 1fr;
   padding: 0.5rem 1rem 1rem;
   border: 0.6rem solid var(--wood);
   border-radius: 0.9rem;
@@ -14,13 +13,19 @@
   color: var(--chalk);
 }
 
+.rows {
+  display: grid;
+  align-content: space-evenly;
+  gap: 0.75rem;
+}
+
 header {
   display: flex;
   flex-wrap: wrap;
   align-items: baseline;
   justify-content: center;
   gap: 0 0.7rem;
-  margin-bottom: 0.6rem;
+  margin-bottom: 0.8rem;
   font-family: var(--font-heading);
 }
 

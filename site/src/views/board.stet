@@ -4,6 +4,7 @@ import ../rules/game { Game }
 import ../rules/lab { Pair }
 import ../rules/roll { Seat }
 import ./card { Card }
+import ./chalk { ChalkFlask, ChalkNotes }
 
 pub view Board(game: Game, flying: Pair?, on.pick: Seat) {
   live roll = game.lab.roll
@@ -13,26 +14,30 @@ pub view Board(game: Game, flying: Pair?, on.pick: Seat) {
     class.is-solved={game.lab.is_solved()}
     style.--columns={max(@roll.pupils.size, @roll.teachers.size)}
   >
-    <section aria-labelledby="pupils">
-      <header>
-        <h3 id="pupils">"Pupils"</h3>
-        <p>"can never swap with each other"</p>
-      </header>
-      <Row game={game} flying={flying} from={0} to={@roll.pupils.size} on.pick={on.pick(value)}/>
-    </section>
-    <section aria-labelledby="teachers">
-      <header>
-        <h3 id="teachers">"Teachers"</h3>
-        <SpareGoggles count={@roll.goggles - game.lab.drafted.size}/>
-      </header>
-      <Row
-        game={game}
-        flying={flying}
-        from={@roll.pupils.size}
-        to={game.lab.words.size}
-        on.pick={on.pick(value)}
-      />
-    </section>
+    <ChalkNotes/>
+    <div class="rows">
+      <section aria-labelledby="pupils">
+        <header>
+          <h3 id="pupils">"Pupils"</h3>
+          <p>"can never swap with each other"</p>
+        </header>
+        <Row game={game} flying={flying} from={0} to={@roll.pupils.size} on.pick={on.pick(value)}/>
+      </section>
+      <section aria-labelledby="teachers">
+        <header>
+          <h3 id="teachers">"Teachers"</h3>
+          <SpareGoggles count={@roll.goggles - game.lab.drafted.size}/>
+        </header>
+        <Row
+          game={game}
+          flying={flying}
+          from={@roll.pupils.size}
+          to={game.lab.words.size}
+          on.pick={on.pick(value)}
+        />
+      </section>
+    </div>
+    <ChalkFlask/>
   </div>
 }
 

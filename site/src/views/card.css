@@ -43,7 +43,7 @@
 }
 
 .is-refused {
-  filter: brightness(0.78) saturate(0.8);
+  filter: brightness(0.84) saturate(0.8);
 }
 
 .photo {
@@ -82,15 +82,16 @@
   color: white;
   font-size: 0.8em;
   font-weight: 700;
-  letter-spacing: 0.03em;
+  letter-spacing: 0.06em;
 }
 
 .clue {
   display: grid;
   place-content: center;
-  min-height: 2.9em;
+  min-height: 2.6em;
   padding-inline: 0.25em;
-  font: italic 0.86em / 1.15 var(--font-heading);
+  font: italic 0.94em / 1.1 var(--font-heading);
+  text-wrap: balance;
 }
 
 .fits {
@@ -98,7 +99,7 @@
   flex-wrap: wrap;
   align-items: center;
   justify-content: center;
-  gap: 0.2em 0.3em;
+  gap: 0.3em 0.45em;
   font-size: 0.78em;
 }
 
@@ -107,8 +108,17 @@
   font-size: 1em;
 }
 
+/* Vowels that travel together are joined into one tile. */
+.fits :global(.letters) {
+  display: flex;
+  border-radius: 0.3em;
+  box-shadow: 0 0 0 1px rgb(0 0 0 / 0.35);
+  overflow: hidden;
+}
+
 .fits :global(.vowel) {
   margin: 0;
+  border-radius: 0;
 }
 
 .stamps {
@@ -141,6 +151,17 @@
   background: white;
   color: #8f1d1d;
   font-weight: 700;
+}
+
+@media (max-width: 60rem) {
+  /* A card that gets the focus is scrolled clear of the machine. */
+  .body {
+    scroll-margin-bottom: 9rem;
+  }
+
+  .photo > :global(.portrait) {
+    aspect-ratio: 10 / 7;
+  }
 }
 
 @media (prefers-reduced-motion: no-preference) {

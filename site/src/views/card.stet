@@ -60,7 +60,7 @@ view NameTag(lab: Lab, seat: Seat, shows_name: Bool) {
       if lab.is_home(seat) {
         "✓ I'm {@name}"
       } else {
-        "I'm really {if shows_name { @name } else { frame_of(@name) }}"
+        "Really {if shows_name { @name } else { frame_of(@name) }}"
       }
     </span>
     <span class="clue">{clue_of(@name) else ""}</span>
@@ -97,7 +97,7 @@ fn in_brief(refusal: Refusal) -> Text {
   match refusal {
     :both_pupils => "Met in the accident"
     :already_swapped => "Already swapped"
-    :no_goggles => "No goggles left"
+    :no_goggles => "Too few goggles"
     :uneven => "Too few vowels"
     :same_vowels => "Same vowels"
     :unlisted(word) => "{word} isn't listed"

@@ -37,7 +37,7 @@ pub view HowToPlay(on.close) {
       </li>
       <li>
         <strong>"Teachers need goggles. "</strong>
-        "They take a pair at their first swap and keep it, and there may not be enough for all."
+        "They put them on at their first swap and keep them on, and there may not be enough for all."
       </li>
     </ol>
     <p>

@@ -91,7 +91,7 @@ button:focus-visible {
 @media (max-width: 60rem) {
   .machine {
     position: sticky;
-    bottom: 0.3rem;
+    bottom: 0;
     z-index: 2;
   }
 
@@ -104,6 +104,7 @@ button:focus-visible {
     align-items: end;
     gap: 0.4rem;
     padding: 0.5rem 0.5rem 0.75rem;
+    border-radius: 0.8rem 0.8rem 0 0;
   }
 
   .screen {
