@@ -12,7 +12,7 @@ pub fn open_surprise(level: Level) { open(:surprise(level, u32(Random.below(seed
 // After the last class on the timetable come the hardest surprises.
 pub fn open_class_after(id: ClassId) {
   match id {
-    :timetabled(number) if number < term.periods.size => open(:timetabled(number + 1))
+    :timetabled(number) if number < term.class_count => open(:timetabled(number + 1))
     :timetabled(_) => open_surprise(:seniors)
     :surprise(level, _) => open_surprise(level)
   }

@@ -1,8 +1,8 @@
-import ../rules/term
+import ../rules/samples { timetabled }
 
 test "no two people in a class have the same hairstyle" {
-  for period in term.periods {
-    roll = period.lesson.roll()
+  for number in 1..=12 {
+    roll = timetabled(number).roll()
     styles = List.filled_by(roll.size(), seat => Looks.of(roll, seat).hairstyle)
     expect Set.of(styles).size == roll.size()
   }

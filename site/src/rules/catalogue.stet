@@ -5,7 +5,7 @@ import ./term { Period }
 pub type ClassId = timetabled(number: Int) | surprise(level: Level, seed: u32)
 
 pub fn ClassId.timetable() -> List<ClassId> {
-  List.filled_by(term.periods.size, index => ClassId.timetabled(index + 1))
+  List.filled_by(term.class_count, index => ClassId.timetabled(index + 1))
 }
 
 // Such as "3" or "juniors-4821".
@@ -23,12 +23,12 @@ pub fn ClassId.parse(code: Str) -> ClassId? {
   }
 
   number = try head.parse_digits(10)
-  if 1 <= number <= term.periods.size { :timetabled(number) } else { none }
+  if 1 <= number <= term.class_count { :timetabled(number) } else { none }
 }
 
 pub fn ClassId.period(self) -> Period? {
   match self {
-    :timetabled(number) => term.periods.get(number - 1)
+    :timetabled(number) => term.period(number)
     :surprise(level, seed) => Period {
       title: "{level.title}, no. {seed}",
       tip: "Nobody has seen this class before, but the machine has checked that there's a way home.",

@@ -1,5 +1,4 @@
-import ./term
-import ./samples { bell_and_pat, pair }
+import ./samples { bell_and_pat, pair, timetabled }
 import ./spelling { vowels_of }
 
 fn game_with(teachers: [Word], goggles: Size) -> Game {
@@ -92,7 +91,7 @@ test "whatever the player does, no vowel is lost, and help leads home" (
   steps: List<Step>,
 ) {
   set_time_limit(120s)
-  var game = Game(term.periods[Int(class) % 7].lesson)
+  var game = Game(timetabled(1 + Int(class) % 7))
   names = game.lab.roll.names()
   for step in steps[..min(steps.size, 20)] {
     match step {

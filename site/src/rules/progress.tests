@@ -1,9 +1,9 @@
-import ./term
+import ./samples { timetabled }
 
 const first = ClassId.timetabled(1)
 
 fn played(seats: [Size], takes_hint: Bool = false) -> Game {
-  var game = Game(term.periods[0].lesson)
+  var game = Game(timetabled(1))
   if takes_hint { game.play(:hint) }
   for seat in seats { game.play(:pick(seat)) }
   game
@@ -17,7 +17,7 @@ test "the best result is kept, and a finished class starts afresh" {
   progress.record(first, played([0, 2, 1, 2]))
   progress.record(first, played([0, 2, 1, 2], takes_hint: true))
   expect progress.total_stars() == 3 and progress.next_class() == ClassId.timetabled(2)
-  expect progress.resume(first, term.periods[0].lesson) == played([])
+  expect progress.resume(first, timetabled(1)) == played([])
 }
 
 test "only the latest attempts are kept" {
@@ -28,5 +28,5 @@ test "only the latest attempts are kept" {
   }
 
   expect progress.attempts.size == 40 and not progress.attempts.has("infants-0")
-  expect progress.resume(first, term.periods[0].lesson).lab.words == ["BELL", "PET", "TAN"]
+  expect progress.resume(first, timetabled(1)).lab.words == ["BELL", "PET", "TAN"]
 }

@@ -5,74 +5,123 @@ import ./spelling { Word }
 
 pub data Period { title: Text, tip: Text, lesson: Lesson }
 
-// This is worked out when the page is built, so a class with no way home stops the build.
-pub const periods: List<Period> = [
-  Period {
+// The pupil in each seat gets the vowels of the one in `donors[seat]`.
+data Plan {
+  title: Text,
+  tip: Text,
+  pupils: Text,
+  donors: List<Size>,
+  teachers: Text,
+  goggles: Size,
+}
+
+pub const class_count = plans.size
+
+const plans: List<Plan> = [
+  Plan {
     title: "The Accident",
     tip: "BELL and PAT have swapped vowels, and now answer to BALL and PET. Pick BALL, then the teacher.",
-    lesson: lesson("BELL PAT", [1, 0], "TEN", 1),
+    pupils: "BELL PAT",
+    donors: [1, 0],
+    teachers: "TEN",
+    goggles: 1,
   },
-  Period {
+  Plan {
     title: "Nature Table",
     tip: "The name tags say who's who. There's one pair of goggles, so choose your teacher well.",
-    lesson: lesson("CHIMP DOG BAT", [2, 0, 1], "CUT MOSS", 1),
+    pupils: "CHIMP DOG BAT",
+    donors: [2, 0, 1],
+    teachers: "CUT MOSS",
+    goggles: 1,
   },
-  Period {
+  Plan {
     title: "Stationery Cupboard",
     tip: "These teachers have vowels of their own to get back. They can swap with each other, once.",
-    lesson: lesson("BAG PEN", [1, 0], "MISS FLOCK", 2),
+    pupils: "BAG PEN",
+    donors: [1, 0],
+    teachers: "MISS FLOCK",
+    goggles: 2,
   },
-  Period {
+  Plan {
     title: "Seaside Trip",
     tip: "Two vowels travel together, in order. The first sets the eyes, and the second the mouth.",
-    lesson: lesson("BAIT POOL", [1, 0], "BREAD MOAN", 2),
+    pupils: "BAIT POOL",
+    donors: [1, 0],
+    teachers: "BREAD MOAN",
+    goggles: 2,
   },
-  Period {
+  Plan {
     title: "School Dinners",
     tip: "Three teachers, and goggles for two. Look at which vowels fit each of them.",
-    lesson: lesson("HAM TIN BUN", [2, 0, 1], "LEG POT RED", 2),
+    pupils: "HAM TIN BUN",
+    donors: [2, 0, 1],
+    teachers: "LEG POT RED",
+    goggles: 2,
   },
-  Period {
+  Plan {
     title: "Band Practice",
     tip: "A teacher who has a pupil's vowel can hand it over straight away.",
-    lesson: lesson("POP JIG BAND BELL", [3, 0, 1, 2], "FIN HILL CUT", 2),
+    pupils: "POP JIG BAND BELL",
+    donors: [3, 0, 1, 2],
+    teachers: "FIN HILL CUT",
+    goggles: 2,
   },
-  Period {
+  Plan {
     title: "Cookery",
     tip: "Some pupil has to mind each teacher's vowels for a while. Who can?",
-    lesson: lesson("SOUP PEAR BEET", [2, 0, 1], "SAIL RAID CROAK FOAL", 2),
+    pupils: "SOUP PEAR BEET",
+    donors: [2, 0, 1],
+    teachers: "SAIL RAID CROAK FOAL",
+    goggles: 2,
   },
-  Period {
+  Plan {
     title: "Geography",
     tip: "Vowels needn't stand side by side to travel together.",
-    lesson: lesson("CORE MILE RIVER JUNGLE DUNE", [4, 3, 0, 1, 2], "WANDER LAVA PALE PATTER", 2),
+    pupils: "CORE MILE RIVER JUNGLE DUNE",
+    donors: [4, 3, 0, 1, 2],
+    teachers: "WANDER LAVA PALE PATTER",
+    goggles: 2,
   },
-  Period {
+  Plan {
     title: "Pantomime",
     tip: "Two teachers won't be enough for this lot.",
-    lesson: lesson("FAIR GROAN CHEER BEAST", [3, 2, 0, 1], "FOIL DOOR TOIL", 3),
+    pupils: "FAIR GROAN CHEER BEAST",
+    donors: [3, 2, 0, 1],
+    teachers: "FOIL DOOR TOIL",
+    goggles: 3,
   },
-  Period {
+  Plan {
     title: "Farm Visit",
     tip: "One E is as good as another, so there may be more than one place to fetch it from.",
-    lesson: lesson("FARM BULL PECK HATCH FLOCK PEN", [4, 5, 0, 1, 2, 3], "LIP HIT DISK LIMP", 2),
+    pupils: "FARM BULL PECK HATCH FLOCK PEN",
+    donors: [4, 5, 0, 1, 2, 3],
+    teachers: "LIP HIT DISK LIMP",
+    goggles: 2,
   },
-  Period {
+  Plan {
     title: "Sports Day",
     tip: "Plan the last swaps first. Who can be left holding a teacher's E?",
-    lesson: lesson("BAT HIT PUCK FLIP JOG", [2, 4, 1, 0, 3], "DESK WELL LEG FEN", 2),
+    pupils: "BAT HIT PUCK FLIP JOG",
+    donors: [2, 4, 1, 0, 3],
+    teachers: "DESK WELL LEG FEN",
+    goggles: 2,
   },
-  Period {
+  Plan {
     title: "Final Exam",
     tip: "There's just one way to do this in ten swaps. You may begin.",
-    lesson: lesson("STEEL BOAST HEAD FOOD MEET READ", [5, 2, 3, 4, 1, 0], "LOUD POUR FAIL", 3),
+    pupils: "STEEL BOAST HEAD FOOD MEET READ",
+    donors: [5, 2, 3, 4, 1, 0],
+    teachers: "LOUD POUR FAIL",
+    goggles: 3,
   },
 ]
 
-fn lesson(pupils: Str, donors: [Size], teachers: Str, goggles: Size) -> Lesson {
-  roll = Roll.of(split_words(pupils), donors, split_words(teachers), goggles)
-    else panic("{pupils} can't have that accident")
-  Lesson.of(roll) else panic("{pupils} have no way home")
+// Classes are numbered from 1. Like any other class, each is offered only if a way home is found.
+pub fn period(number: Int) -> Period? {
+  plan = try plans.get(number - 1)
+  roll =
+    try Roll.of(split_words(plan.pupils), plan.donors, split_words(plan.teachers), plan.goggles)
+  Period { title: plan.title, tip: plan.tip, lesson: try Lesson.of(roll) }
 }
 
 fn split_words(text: Str) -> List<Word> {

@@ -1,12 +1,14 @@
 import ./lab { Lab }
+import ./samples { timetabled }
 import ./words { clue_of }
 
 // These were worked out by a separate program, which tried every order of swaps.
-expect periods.map(period => period.lesson.par()) == [2, 3, 5, 5, 6, 6, 6, 8, 8, 9, 9, 10]
+expect List.filled_by(class_count, index => timetabled(index + 1).par())
+  == [2, 3, 5, 5, 6, 6, 6, 8, 8, 9, 9, 10]
 
 test "everyone on the timetable has a clue, and consonants of their own" {
-  for period in periods {
-    names = period.lesson.roll().names()
+  for number in 1..=class_count {
+    names = timetabled(number).roll().names()
     expect names.all(name => clue_of(name) is not none)
     expect Set.of(names.map(name => spelling.frame_of(name))).size == names.size
   }
@@ -30,5 +32,5 @@ fn count_ways_home(lab: Lab, swaps_left: Int) -> Int {
 }
 
 test "the tip about the final exam is true" {
-  expect count_ways_home(periods[11].lesson.start(), 10) == 1
+  expect count_ways_home(timetabled(12).start(), 10) == 1
 }

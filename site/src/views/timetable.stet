@@ -36,7 +36,9 @@ pub view Timetable(current: ClassId, on.close) {
 }
 
 view ClassLink(id: ClassId, is_current: Bool, on.follow) {
-  period = id.period() else return
+  live found = id.period()
+
+  period = @found else return
   stars = saved.progress.stars(id)
 
   <a href="?class={id.code()}" aria-current={if is_current { "page" }} on.click={on.follow()}>
