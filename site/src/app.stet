@@ -1,3 +1,4 @@
+import router
 import site
 import ./rules/catalogue { ClassId }
 import ./saved
@@ -9,8 +10,8 @@ const config = site.Config { base: "./" }
 // a class doesn't whisk it away.
 var usual_class = saved.progress.next_class() else ClassId.timetabled(1)
 
-view Page(class: Text? = none) at "/" {
-  live id = if class is some(code) { ClassId.parse(code) } else { @usual_class }
+view Page() {
+  live id = if router.query("class") is some(code) { ClassId.parse(code) } else { @usual_class }
   live period = @id?.period()
 
   if @id is some(id) and @period is some(period) {

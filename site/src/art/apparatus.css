@@ -8,12 +8,11 @@
   stroke: #13b5d1;
   stroke-width: 2.5;
   stroke-linejoin: round;
-  stroke-dasharray: 14 5;
 }
 
 @media (prefers-reduced-motion: no-preference) {
   .arc {
-    animation: crackle 0.5s linear infinite;
+    animation: crackle 0.6s ease-in-out infinite alternate;
   }
 
   .bobbing {
@@ -22,7 +21,7 @@
 }
 
 @keyframes crackle {
-  to { stroke-dashoffset: -38; }
+  to { opacity: 0.35; }
 }
 
 @keyframes bob {
