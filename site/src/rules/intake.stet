@@ -5,13 +5,16 @@ import ./roll { Roll }
 import ./spelling { Word, frame_of, vowels_of }
 import ./words { clue_of }
 
-pub table Level | title: Str | pupils: Size | goggles: Size | vowels: Size | least_par: Size {
-  infants       | "Infants"  | 3            | 2             | 1            | 5
-  juniors       | "Juniors"  | 4            | 2             | 1            | 7
-  seniors       | "Seniors"  | 5            | 3             | 2            | 8
+pub table Level | title: Str | pupils: Size | vowels: Size | least_par: Size {
+  infants       | "Infants"  | 3            | 1            | 5
+  juniors       | "Juniors"  | 4            | 1            | 7
+  seniors       | "Seniors"  | 5            | 2            | 8
 }
 
 const staff_size = 4
+
+// With a third pair, ruling out a hopeless draft can hold up the page for several seconds.
+const goggles = 2
 
 type Vowels = List<u8>
 
@@ -20,7 +23,8 @@ type Family = Map<Vowels, Word>
 
 const families: List<Family> = words.families.values().map(family => everyday_words(family))
 
-// Most drafts have no way home, or too short a one.
+// Most drafts can't be filled from the word list, or are too easy. At least one in a hundred will
+// do.
 const most_drafts = 2_000
 
 pub fn make_lesson(level: Level, seed: u32) -> Lesson? {
@@ -54,7 +58,7 @@ fn draft_roll(level: Level, edit rng: Rng) -> Roll? {
     names.push(try draft_name(vowels, carried, names, edit rng))
   }
 
-  Roll.of(names[..level.pupils], donors, names[level.pupils..], level.goggles)
+  Roll.of(names[..level.pupils], donors, names[level.pupils..], goggles)
 }
 
 // The vowels that the class will use. Those of one large family are likely to fit other words too.

@@ -1,11 +1,9 @@
-test "a seed gives a class of the right shape" {
+test "every seed gives a class of the right shape" (level: Level, seed: u32) {
   set_time_limit(120s)
-  level = each(Level.infants, Level.juniors, Level.seniors)
-  seed: u32 = each(0, 1, 2, 3, 77, 512, 4_821, 31_337, 99_999, 4_294_967_295)
   lesson = make_lesson(level, seed) else panic("no class was found")
   roll = lesson.roll()
   expect roll.pupils.size == level.pupils and roll.teachers.size == 4
-  expect roll.goggles == level.goggles and lesson.par() >= level.least_par
+  expect roll.goggles == 2 and lesson.par() >= level.least_par
   expect roll.names()
     .all(name => clue_of(name) is not none and vowels_of(name).size == level.vowels)
   expect Set.of(roll.names().map(name => spelling.frame_of(name))).size == roll.size()
