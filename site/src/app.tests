@@ -270,3 +270,54 @@ test "the largest classes fit a phone, with the machine always in view" with tes
   screen_box = tab.bounding_box(css(".screen"))
   expect screen_box.y + screen_box.height < 700.0
 }
+
+test "a double click on the gold button counts as one press" with test_tabs {
+  tab = open_tab("/")
+  pick(tab, "BALL TEN TAN PET")
+  tab.double_click(css(".help"))
+  expect words(tab) == "CHAMP DIG BOT CUT MOSS" and tab.count(css(".is-hinted")) == 0
+
+  tab.visit("/?class=3")
+  pick(tab, "BEG MISS")
+  tab.double_click(css(".help"))
+  expect screen(tab) == "There's no way home from here."
+}
+
+test "a card shows its face, what fits it, who it has met and what stops it" with test_tabs {
+  tab = open_tab("/?class=7")
+  expect tab.texts(css("#seat-0 .fits .letters")) == ["EE", "OA", "OU"]
+  expect tab.attribute(css("#seat-1 .face"), "data-eyes") == "o"
+  expect tab.attribute(css("#seat-1 .face"), "data-mouth") == "u"
+  pick(tab, "SEEP CROAK")
+  expect tab.attribute(css("#seat-0 .stamp"), "data-seat") == "5"
+  expect tab.attribute(css("#seat-5 .stamp"), "data-seat") == "0"
+  expect tab.count(css(".stamp")) == 2 and tab.count(css(".spare svg")) == 1
+
+  pick(tab, "SAIL")
+  expect tab.texts(css(".forecast")) == [
+    "SAIP isn't listed", "SOUL + PAIR", "SEAL + BAIT", "Too few goggles", "SEEL isn't listed",
+    "Too few goggles",
+  ]
+}
+
+test "a longer way home misses the star for par" with test_tabs {
+  tab = open_tab("/?class=6")
+  pick(tab, "JOG CUT JUG FIN PEP FUN PUP COT BALL CUT BULL FEN FUN CAT BIND FAN")
+  wait(2s)
+  expect tab.texts(css(".marks li:not(:has(.earned))")) == ["8 swaps, but it can be done in 6"]
+}
+
+test "two tabs that play at once both keep their stars" with test_tabs {
+  (left, right) = (open_tab("/?class=1"), open_tab("/?class=2"))
+  pick(left, "BALL TEN")
+  pick(right, "DIG MOSS")
+  pick(left, "TAN PET")
+  pick(right, "CHAMP MISS BOT MASS")
+  left.click("Timetable")
+  expect left.is_visible("6 of 36 stars")
+}
+
+test "clicking at random never breaks the page" with test_tabs {
+  set_time_limit(120s)
+  open_tab("/?class={each("1", "5", "seniors-3")}").run_random_steps(60)
+}

@@ -60,7 +60,7 @@ const plans: List<Plan> = [
   },
   Plan {
     title: "Band Practice",
-    tip: "A teacher who has a pupil's vowel can hand it over straight away.",
+    tip: "Two of the teachers have the I that JOG is missing. That's less help than it looks.",
     pupils: "POP JIG BAND BELL",
     donors: [3, 0, 1, 2],
     teachers: "FIN HILL CUT",
@@ -68,7 +68,7 @@ const plans: List<Plan> = [
   },
   Plan {
     title: "Cookery",
-    tip: "Some pupil has to mind each teacher's vowels for a while. Who can?",
+    tip: "A pupil may have to mind a teacher's vowels for a while. Who can?",
     pupils: "SOUP PEAR BEET",
     donors: [2, 0, 1],
     teachers: "SAIL RAID CROAK FOAL",

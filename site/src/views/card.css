@@ -110,7 +110,6 @@
 
 /* Vowels that travel together are joined into one tile. */
 .fits :global(.letters) {
-  display: flex;
   border-radius: 0.3em;
   box-shadow: 0 0 0 1px rgb(0 0 0 / 0.35);
   overflow: hidden;
@@ -119,6 +118,7 @@
 .fits :global(.vowel) {
   margin: 0;
   border-radius: 0;
+  vertical-align: top;
 }
 
 .stamps {

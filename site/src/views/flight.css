@@ -13,7 +13,7 @@
   stroke-width: 4;
   stroke-linejoin: round;
   filter: drop-shadow(0 0 4px var(--spark)) drop-shadow(0 0 10px var(--spark));
-  animation: strike 700ms both;
+  animation: strike 700ms ease-in both;
 }
 
 .traveller {

@@ -17,6 +17,12 @@ pub view Machine(game: Game, tip: Str, on.move: Move, on.next) {
   live help: Help = if game.lab.is_solved() { :next } else if @is_lost { :rescue } else { :hint }
   live jars = in_jars(game)
 
+  fn press_help(event: PointerEvent) {
+    // By the second half of a double click, the button may have turned into something else.
+    if event.click_count > 1 { return }
+    if @help.move is some(move) { on.move(move) } else { on.next() }
+  }
+
   <section class="machine" aria-label="The machine">
     <div class="top"><Apparatus left={@jars.0} right={@jars.1}/></div>
     <div class="cabinet" tabindex="-1">
@@ -34,10 +40,7 @@ pub view Machine(game: Game, tip: Str, on.move: Move, on.next) {
         <button disabled={game.lab.swaps.is_empty()} on.click={on.move(:start_again)}>
           <Icon name={icons.rotate_ccw}/>"Restart"
         </button>
-        <button
-          class="help"
-          on.click={if @help.move is some(move) { on.move(move) } else { on.next() }}
-        >
+        <button class="help" on.click={press_help(event)}>
           <Icon name={@help.icon}/>{@help.label}
         </button>
       </div>
