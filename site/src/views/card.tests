@@ -1,0 +1,59 @@
+import test_tabs { css, open_tab, wait }
+import ../playing { pick }
+
+with test_tabs
+
+test "the first class starts just after the accident" {
+  tab = open_tab("/")
+  expect tab.texts(css(".word")) == ["BALL", "PET", "TEN"]
+  expect tab.texts(css(".name")) == ["Really B_LL", "Really P_T", "✓ I'm TEN"]
+  expect tab.texts(css(".clue"))
+    == ["Rings when the lesson ends", "A gentle tap on the back", "All of your fingers"]
+  expect tab.is_visible("goggles for 1 more")
+}
+
+test "a swap trades vowels and faces, and uses up the pair" {
+  tab = open_tab("/")
+  tab.click("Pupil BALL")
+  expect tab.texts(css(".forecast")) == ["Met in the accident", "BELL + TAN"]
+  tab.click("Teacher TEN")
+  expect tab.texts(css(".word")) == ["BELL", "PET", "TAN"]
+  expect tab.texts(css(".body:has([data-mouth=e]) .word")) == ["BELL", "PET"]
+  expect tab.texts(css(".body:has(.goggles) .word")) == ["TAN"]
+  expect tab.is_visible("no goggles left")
+
+  tab.click("Teacher TAN")
+  expect tab.texts(css(".forecast")) == ["Already swapped", "TEN + PAT"]
+}
+
+test "an undo cuts a flight short, and leaves nobody without a face" {
+  tab = open_tab("/")
+  pick(tab, "BALL TEN")
+  expect tab.texts(css(".is-vacant .word")) == ["BELL", "TAN"] and tab.count(css(".traveller")) == 2
+
+  // The first traveller leaves BALL, so it's the A.
+  expect tab.attribute(css(".bolt + .traveller .face"), "data-mouth") == "a"
+  tab.click("Undo")
+  expect tab.count(css(".is-vacant, .flight")) == 0
+  tab.click("Redo")
+  expect tab.count(css(".is-vacant")) == 2
+  wait(1s)
+  expect tab.count(css(".is-vacant, .flight")) == 0
+}
+
+test "a card shows its face, what fits it, who it has met and what stops it" {
+  tab = open_tab("/?class=7")
+  expect tab.texts(css("#seat-0 .fits .letters")) == ["EE", "OA", "OU"]
+  expect tab.attribute(css("#seat-1 .face"), "data-eyes") == "o"
+  expect tab.attribute(css("#seat-1 .face"), "data-mouth") == "u"
+  pick(tab, "SEEP CROAK")
+  expect tab.attribute(css("#seat-0 .stamp"), "data-seat") == "5"
+  expect tab.attribute(css("#seat-5 .stamp"), "data-seat") == "0"
+  expect tab.count(css(".stamp")) == 2 and tab.count(css(".spare svg")) == 1
+
+  pick(tab, "SAIL")
+  expect tab.texts(css(".forecast")) == [
+    "SAIP isn't listed", "SOUL + PAIR", "SEAL + BAIT", "Too few goggles", "SEEL isn't listed",
+    "Too few goggles",
+  ]
+}
