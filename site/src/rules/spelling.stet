@@ -22,6 +22,7 @@ pub fn respell(word: Word, vowels: [u8]) -> Word? {
   if vowels_of(word).size != vowels.size { return none }
   var new = "", placed = 0
   for at, letter in word.bytes {
+    // What has been written so far is the start of the word, with the first of the new vowels.
     invariant share_consonants(word.bytes[..at], new)
     invariant placed == vowels_of(word.bytes[..at]).size and vowels_of(new) == vowels[..placed]
 
