@@ -31,7 +31,7 @@ pub fn ClassId.period(self) -> Period? {
     :timetabled(number) => term.period(number)
     :surprise(level, seed) => Period {
       title: "{level.title}, no. {seed}",
-      tip: "Nobody has seen this class before, but the machine has checked that there's a way home.",
+      tip: "This class was made up on the spot, and I've checked that it has a way home.",
       lesson: try intake.make_lesson(level, seed),
     }
   }

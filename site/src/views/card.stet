@@ -95,7 +95,7 @@ view Forecast(seat: Seat, outlook: Outlook) {
 
 fn in_brief(refusal: Refusal) -> Text {
   match refusal {
-    :both_pupils => "Met in the accident"
+    :both_pupils => "Both pupils"
     :already_swapped => "Already swapped"
     :no_goggles => "Too few goggles"
     :uneven => "Too few vowels"

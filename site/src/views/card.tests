@@ -15,7 +15,7 @@ test "the first class starts just after the accident" {
 test "a swap trades vowels and faces, and uses up the pair" {
   tab = open_tab("/")
   tab.click("Pupil BALL")
-  expect tab.texts(css(".forecast")) == ["Met in the accident", "BELL + TAN"]
+  expect tab.texts(css(".forecast")) == ["Both pupils", "BELL + TAN"]
   tab.click("Teacher TEN")
   expect tab.texts(css(".word")) == ["BELL", "PET", "TAN"]
   expect tab.texts(css(".body:has([data-mouth=e]) .word")) == ["BELL", "PET"]
