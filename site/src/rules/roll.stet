@@ -26,12 +26,27 @@ pub type Roll {
       and vowels_of(pupil.woke_as) != vowels_of(pupil.name)
       and any other in @pupils { vowels_of(other.name) == vowels_of(pupil.woke_as) }
   }
+  // The vowels only changed hands. Nobody's were lost, and nobody's went to two pupils.
+  claim is_permutation(
+    @pupils.map(pupil => vowels_of(pupil.woke_as)),
+    @pupils.map(pupil => vowels_of(pupil.name)),
+  )
 
 // Has the accident, in which the pupil in each seat gets the vowels of the one in `donors[seat]`.
 // It's none if that leaves anyone unchanged, if any word isn't in the list, or if they don't fit.
 pub fn Roll.of(names: [Word], donors: [Seat], teachers: [Word], goggles: Size) -> Roll? {
+  claim if result is some(roll) {
+    roll.names() == names + teachers
+      and roll.pupils.size == names.size
+      and roll.goggles == goggles
+      and every seat, pupil in roll.pupils {
+        vowels_of(pupil.woke_as) == vowels_of(names[donors[seat]])
+      }
+  }
+
   if not (2 <= names.size <= most_pupils) or teachers.size > most_teachers { return none }
-  if donors.sorted() != List.filled_by(names.size, seat => seat) { return none }
+  seats = List.filled_by(names.size, seat => seat)
+  if donors.sorted() != seats { return none }
   if not teachers.all(is_listed) { return none }
 
   var pupils = List<Pupil>()
@@ -42,6 +57,11 @@ pub fn Roll.of(names: [Word], donors: [Seat], teachers: [Word], goggles: Size) -
     pupils.push(Pupil { name, woke_as })
   }
 
+  // The donors are the seats in another order, and so are the vowels that sat in them.
+  prove is_permutation(donors, seats)
+  proof permutation_map(donors, seats, seat => vowels_of(names[seat]))
+  prove pupils.map(pupil => vowels_of(pupil.woke_as)) == donors.map(seat => vowels_of(names[seat]))
+  prove pupils.map(pupil => vowels_of(pupil.name)) == seats.map(seat => vowels_of(names[seat]))
   Roll { pupils, teachers, goggles }
 }
 
