@@ -42,6 +42,11 @@ pub type Lab {
     0 <= source_of(seat, @swaps) < @words.size
       and vowels_of(word) == vowels_of(@roll.first_words()[source_of(seat, @swaps)])
   }
+  // So no vowels are ever lost or made, and everyone's own are somewhere in the room.
+  claim is_permutation(
+    @words.map(word => vowels_of(word)),
+    @roll.names().map(name => vowels_of(name)),
+  )
   // No pair swaps twice. The accident handled every pair of pupils, so each swap has a teacher.
   claim every later in 0..@swaps.size {
     every earlier in 0..later { @swaps[earlier] != @swaps[later] }
@@ -52,6 +57,11 @@ pub type Lab {
     @drafted.has(pair.second) and (pair.first < @roll.pupils.size or @drafted.has(pair.first))
   }
   claim @drafted.size <= @roll.goggles
+  // No goggles are wasted on a pupil or a bystander, and nobody gets a second pair.
+  claim every seat in @drafted {
+    seat >= @roll.pupils.size and any pair in @swaps { pair.has(seat) }
+  }
+  claim @drafted.all_distinct(seat => seat)
 
 // The seat that held this seat's vowels before these swaps.
 spec fn source_of(seat: Int, swaps: [Pair]) -> Int {
@@ -92,9 +102,25 @@ pub fn Lab.is_solved(self) -> Bool { @words == @roll.names() }
 
 // Every pair that the accident didn't handle, which is every pair with a teacher in it.
 pub fn Lab.pairs(self) -> List<Pair> {
+  claim every pair: Pair {
+    result.has(pair) == (@roll.pupils.size <= pair.second < @words.size)
+  }
+
   var pairs = List<Pair>()
   for second in @roll.pupils.size..@words.size {
-    for first in 0..second { pairs.push(Pair { first, second }) }
+    invariant every pair: Pair {
+      pairs.has(pair) == (@roll.pupils.size <= pair.second < second)
+    }
+
+    for first in 0..second {
+      invariant every pair: Pair {
+        pairs.has(pair)
+          == (@roll.pupils.size <= pair.second < second
+            or (pair.second == second and pair.first < first))
+      }
+
+      pairs.push(Pair { first, second })
+    }
   }
 
   pairs
@@ -109,12 +135,17 @@ pub fn Lab.has_goggles_for(self, pair: Pair) -> Bool {
   @drafted.size + @recruits(pair).size <= @roll.goggles
 }
 
+// The goggles that this body would take if it swapped now.
+spec fn Lab.goggles_needed(self, seat: Seat) -> Int {
+  if seat < @roll.pupils.size or any pair in @swaps { pair.has(seat) } { 0 } else { 1 }
+}
+
 // The whole rule for whether the machine takes a pair.
 spec fn Lab.allows(self, pair: Pair) -> Bool {
   (a, b) = (@words[pair.first], @words[pair.second])
   pair.second >= @roll.pupils.size
     and not @swaps.has(pair)
-    and @drafted.size + @recruits(pair).size <= @roll.goggles
+    and @drafted.size + @goggles_needed(pair.first) + @goggles_needed(pair.second) <= @roll.goggles
     and vowels_of(a) != vowels_of(b)
     and exchange(a, b) is some((new_a, new_b))
     and is_listed(new_a)
@@ -161,6 +192,15 @@ pub fn Lab.swap(edit self, pair: Pair) {
   @words[pair.second] = new_b
   @swaps.push(pair)
   @drafted.extend(recruits)
+
+  spec held = (old @words).map(word => vowels_of(word))
+  prove @words.map(word => vowels_of(word)) == held.swapped(pair.first, pair.second)
+  proof permutation_swapped(held, pair.first, pair.second)
+  proof permutation_transitive(
+    held.swapped(pair.first, pair.second),
+    held,
+    @roll.names().map(name => vowels_of(name)),
+  )
 }
 
 // Makes the swaps in turn. It's none if any is refused, or names a seat that isn't there.

@@ -73,4 +73,12 @@ pub fn Roll.is_pupil(self, seat: Seat) -> Bool { seat < @pupils.size }
 pub fn Roll.names(self) -> List<Word> { @pupils.map(pupil => pupil.name) + @teachers }
 
 // What everyone answers to just after the accident, which the teachers missed.
-pub fn Roll.first_words(self) -> List<Word> { @pupils.map(pupil => pupil.woke_as) + @teachers }
+pub fn Roll.first_words(self) -> List<Word> {
+  claim is_permutation(result.map(word => vowels_of(word)), @names().map(name => vowels_of(name)))
+
+  words = @pupils.map(pupil => pupil.woke_as) + @teachers
+  spec staff = @teachers.map(teacher => vowels_of(teacher))
+  prove words.map(word => vowels_of(word)) == @pupils.map(pupil => vowels_of(pupil.woke_as)) + staff
+  prove @names().map(name => vowels_of(name)) == @pupils.map(pupil => vowels_of(pupil.name)) + staff
+  words
+}

@@ -8,6 +8,8 @@ test "vowels keep their order, wherever they stand in the word" {
   expect exchange("OVEN", "HAIR") == some(("AVIN", "HOER"))
 }
 
+expect vowels_of("ABCDEFGHIJKLMNOPQRSTUVWXYZ") == "AEIOU".bytes
+
 test "Y stays where it is" { expect exchange("YAK", "TOY") == some(("YOK", "TAY")) }
 
 test "words with different numbers of vowels can't swap" {
