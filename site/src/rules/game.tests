@@ -114,3 +114,93 @@ test "whatever the player does, no vowel is lost, and help leads home" (
     expect game.news == :swapped(next)
   }
 }
+
+// The README's rules for an attempt, kept as plain lists of swaps.
+data Model {
+  lesson: Lesson,
+  swaps: List<Pair> = [],
+  undone: List<Pair> = [],
+  had_help: Bool = false,
+}
+
+fn Model.lab(self) -> Lab {
+  @lesson.start().after(@swaps) else panic("it only makes fair swaps")
+}
+
+fn Model.swap(edit self, pair: Pair) {
+  @swaps.push(pair)
+  @undone.clear()
+}
+
+fn Model.undo(edit self) {
+  if @swaps.pop() is some(last) { @undone.push(last) }
+}
+
+fn Model.press(edit self, button: Move) {
+  if @lab().is_solved() {
+    if button == :start_again { self = Model { lesson: @lesson } }
+    return
+  }
+
+  match button {
+    :undo => @undo()
+    :redo => if @undone.pop() is some(next) { @swaps.push(next) }
+    :start_again => while not @swaps.is_empty() { @undo() }
+    :hint => @had_help = true
+    :rescue => while search.shortest_way_home(@lab()) is none {
+      @undo()
+      @had_help = true
+    }
+    else => {}
+  }
+}
+
+// A stray swap is any that the machine takes, and a wise one is on a shortest way home.
+type Turn = stray(u8) | wise | undo | redo | start_again | hint | rescue | reload
+type Turns = List<Turn> where it.size <= 30
+
+test "a game agrees with a plain list of swaps" (class: u8, turns: Turns) {
+  set_time_limit(120s)
+  lesson = timetabled(1 + Int(class) % 7)
+  var game = Game(lesson), model = Model { lesson }
+  for turn in turns {
+    lab = model.lab()
+    if turn is :stray(_) | :wise and lab.is_solved() { continue }
+    match turn {
+      :stray(choice) => {
+        fair = lab.pairs().filter(pair => lab.after([pair]) is not none)
+        if not fair.is_empty() {
+          swap_in_both(edit game, edit model, fair[Int(choice) % fair.size])
+        }
+      }
+      :wise => if search.shortest_way_home(lab) is some(route) {
+        swap_in_both(edit game, edit model, route[0])
+      }
+      :undo => press_in_both(edit game, edit model, :undo)
+      :redo => press_in_both(edit game, edit model, :redo)
+      :start_again => press_in_both(edit game, edit model, :start_again)
+      :hint => press_in_both(edit game, edit model, :hint)
+      :rescue => press_in_both(edit game, edit model, :rescue)
+      :reload => {
+        game = Game.resume(lesson, game.lab.swaps, game.had_help)
+        model.undone.clear()
+      }
+    }
+
+    expect game.lab == model.lab() and game.had_help == model.had_help
+    expect game.can_undo() == (not model.swaps.is_empty() and not model.lab().is_solved())
+    expect game.can_redo() == not model.undone.is_empty()
+    expect game.log().size == model.swaps.size
+  }
+}
+
+fn swap_in_both(edit game: Game, edit model: Model, pair: Pair) {
+  game.play(:pick(pair.second))
+  game.play(:pick(pair.first))
+  model.swap(pair)
+}
+
+fn press_in_both(edit game: Game, edit model: Model, button: Move) {
+  game.play(button)
+  model.press(button)
+}
