@@ -1,6 +1,5 @@
 // One attempt at a class: picking pairs, taking swaps back and asking for help.
-import extra/undo
-import ./lab { Lab, Pair, Refusal }
+import ./lab { Lab, Pair, Refusal, replays_as_far_as }
 import ./lesson { Lesson }
 import ./roll { Seat }
 import ./search
@@ -27,16 +26,53 @@ pub type Game {
   // The next swap on a shortest way home, if the player has asked for it.
   pub readonly hint: Pair? = none,
   pub readonly had_help: Bool = false,
-  history: undo.History<Lab> = undo.History.new(),
+  // The lab after each number of swaps, from none to as many as Redo can reach.
+  timeline: List<Lab>,
+}
+  // However the clock is turned, it's still the lesson's class.
+  claim identical(@lab.roll, @lesson.roll())
+  claim @lab.swaps.size < @timeline.size and identical(@timeline[@lab.swaps.size], @lab)
+  // Each lab on the timeline is what the machine makes of the first so many swaps.
+  claim every count, lab in @timeline {
+    identical(lab.roll, @lab.roll)
+      and lab.swaps.size == count
+      and line_of(@timeline).starts_with(lab.swaps)
+  }
+  claim every lab in @timeline { identical(@lesson.start().replayed(lab.swaps), some(lab)) }
+  claim if @picked is some(seat) { seat < @lab.words.size }
+  claim every method { identical(@lesson, old @lesson) }
+
+// The swaps that have been made, and then those that Redo would bring back.
+spec fn line_of(timeline: [Lab]) -> [Pair] {
+  if timeline.last() is some(furthest) { furthest.swaps } else { [] }
 }
 
-pub fn Game.new(take lesson: Lesson) -> Game { Game { lab: lesson.start(), lesson } }
+spec fn Game.line(self) -> [Pair] { line_of(@timeline) }
+
+pub fn Game.new(take lesson: Lesson) -> Game {
+  claim identical(result.lesson, lesson) and result.line().is_empty() and not result.had_help
+
+  start = lesson.start()
+  Game { lesson, lab: start, timeline: [start] }
+}
 
 // Goes on with a saved attempt. That may be from an older page, so the machine checks each swap.
 pub fn Game.resume(lesson: Lesson, swaps: [Pair], had_help: Bool) -> Game {
+  claim identical(result.lesson, lesson) and result.line() == result.lab.swaps
+  claim identical(result.lab, lesson.start().replayed(swaps) else lesson.start())
+
   var game = Game(lesson)
   if game.lab.after(swaps) is none { return game }
-  for pair in swaps { game.offer(pair) }
+  for at, pair in swaps {
+    invariant identical(game.lesson, lesson)
+      and game.lab.swaps == swaps[..at]
+      and game.line() == game.lab.swaps
+
+    proof replays_as_far_as(lesson.start(), swaps, at + 1)
+    prove game.lab.after_one(pair) is not none
+    game.offer(pair)
+  }
+
   game.had_help = had_help
   game
 }
@@ -45,6 +81,30 @@ pub fn Game.resume(lesson: Lesson, swaps: [Pair], had_help: Bool) -> Game {
 pub type Move = pick(Seat) | put_back | undo | redo | start_again | hint | rescue
 
 pub fn Game.play(edit self, move: Move) {
+  spec was = old self
+  spec made = was.lab.swaps.size
+
+  // A finished game stays finished, until it's started afresh.
+  claim if was.lab.is_solved() {
+    if move == :start_again { @line().is_empty() } else { identical(@lab, was.lab) }
+  }
+
+  // Only a second pick makes a new swap, and that ends what could be redone.
+  claim if not was.lab.is_solved() {
+    match move {
+      :pick(seat) => if was.pair_taken(seat) is some(pair) {
+        @lab.swaps == was.lab.swaps + [pair] and @line() == @lab.swaps
+      } else {
+        @is_at(made, was) and (was.picked is not none or @picked == seat)
+      }
+      :put_back | :hint => @is_at(made, was)
+      :undo => @is_at(max(made - 1, 0), was)
+      :redo => @is_at(min(made + 1, was.line().size), was)
+      :start_again => @is_at(0, was)
+      :rescue => @lab.swaps.size <= made and @is_at(@lab.swaps.size, was)
+    }
+  }
+
   match move {
     :pick(seat) => @pick(seat)
     :put_back => @put_back()
@@ -54,6 +114,17 @@ pub fn Game.play(edit self, move: Move) {
     :hint => @ask_for_hint()
     :rescue => @rescue()
   }
+}
+
+// Only the clock has moved since `was`, to where this many of its swaps had been made.
+spec fn Game.is_at(self, count: Int, was: Game) -> Bool {
+  @line() == was.line() and 0 <= count <= was.line().size and @lab.swaps == was.line()[..count]
+}
+
+// The pair that the machine would take, if this seat were picked now.
+spec fn Game.pair_taken(self, seat: Seat) -> Pair? {
+  pair = try Pair.between(try @picked, seat)
+  if pair.second < @lab.words.size and @lab.allows(pair) { pair } else { none }
 }
 
 // Picks a body, puts it back if it was picked already, or offers the machine a pair.
@@ -81,13 +152,13 @@ fn Game.put_back(edit self) {
 }
 
 fn Game.offer(edit self, pair: Pair) {
-  before = @lab
   @lab.swap(pair) catch refusal {
     @news = :refused(pair, refusal)
     return
   }
 
-  @history.record(before)
+  @timeline.truncate(@lab.swaps.size)
+  @timeline.push(@lab)
   @arrive(:swapped(pair))
 }
 
@@ -98,20 +169,23 @@ fn Game.arrive(edit self, news: News) {
   @news = news
 }
 
-pub fn Game.can_undo(self) -> Bool { @history.can_undo() and not @lab.is_solved() }
+pub fn Game.can_undo(self) -> Bool { not @lab.swaps.is_empty() and not @lab.is_solved() }
 
-pub fn Game.can_redo(self) -> Bool { @history.can_redo() }
+pub fn Game.can_redo(self) -> Bool {
+  @lab.swaps.size + 1 < @timeline.size and not @lab.is_solved()
+}
 
 // Going back unmakes a swap altogether, so the machine has never handled that pair.
-fn Game.go_back(edit self, swaps: Int) {
+fn Game.go_back(edit self, swaps: Size) {
   if not @can_undo() { return }
   steps = min(swaps, @lab.swaps.size)
-  for _ in 0..steps { @history.undo(edit @lab) }
+  @lab = @timeline[@lab.swaps.size - steps]
   @arrive(:went_back(steps))
 }
 
 fn Game.redo(edit self) {
-  if not @history.redo(edit @lab) { return }
+  if not @can_redo() { return }
+  @lab = @timeline[@lab.swaps.size + 1]
   @arrive(:swapped(@lab.swaps.last() else panic("every step is a swap")))
 }
 
@@ -125,11 +199,12 @@ fn Game.ask_for_hint(edit self) {
 
 // Goes back just far enough that there's a way home again. The start always has one.
 fn Game.rescue(edit self) {
-  var steps = 0
-  while search.shortest_way_home(@lab) is none and @history.undo(edit @lab) { steps += 1 }
-  if steps == 0 { return }
+  if not @can_undo() { return }
+  var kept = @lab.swaps.size
+  while kept > 0 and search.shortest_way_home(@timeline[kept]) is none { kept -= 1 }
+  if kept == @lab.swaps.size { return }
   @had_help = true
-  @arrive(:went_back(steps))
+  @go_back(@lab.swaps.size - kept)
 }
 
 // Somebody who isn't home, and has used up everyone that they could have swapped with.

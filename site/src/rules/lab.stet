@@ -141,7 +141,7 @@ spec fn Lab.goggles_needed(self, seat: Seat) -> Int {
 }
 
 // The whole rule for whether the machine takes a pair.
-spec fn Lab.allows(self, pair: Pair) -> Bool {
+pub spec fn Lab.allows(self, pair: Pair) -> Bool {
   (a, b) = (@words[pair.first], @words[pair.second])
   pair.second >= @roll.pupils.size
     and not @swaps.has(pair)
@@ -203,15 +203,42 @@ pub fn Lab.swap(edit self, pair: Pair) {
   )
 }
 
+// The lab after one more swap, if the machine takes it.
+pub fn Lab.after_one(take self, pair: Pair) -> Lab? {
+  claim (result is not none) == (pair.second < @words.size and @allows(pair))
+  claim if result is some(lab) { identical(lab.roll, @roll) and lab.swaps == @swaps + [pair] }
+
+  if pair.second >= @words.size { return none }
+  var lab = self
+  lab.swap(pair) catch _ { return none }
+  lab
+}
+
+// What the machine makes of these swaps, if it takes every one.
+pub spec fn Lab.replayed(self, route: [Pair]) -> Lab? {
+  last = route.last() else return self
+  (try @replayed(route[..route.size - 1])).after_one(last)
+}
+
 // Makes the swaps in turn. It's none if any is refused, or names a seat that isn't there.
 pub fn Lab.after(self, route: [Pair]) -> Lab? {
+  claim identical(result, @replayed(route))
   claim if result is some(lab) { identical(lab.roll, @roll) and lab.swaps == @swaps + route }
 
   var lab = self
-  for pair in route {
-    if pair.second >= lab.words.size { return none }
-    lab.swap(pair) catch _ { return none }
+  for at, pair in route {
+    invariant identical(@replayed(route[..at]), some(lab))
+
+    lab = try lab.after_one(pair)
   }
 
   lab
+}
+
+// If the machine takes a whole route, it takes the start of it.
+pub proof fn replays_as_far_as(lab: Lab, route: [Pair], count: Int) {
+  require 0 <= count <= route.size and lab.replayed(route) is not none
+  claim lab.replayed(route[..count]) is not none
+
+  if count < route.size { replays_as_far_as(lab, route[..route.size - 1], count) }
 }

@@ -19,7 +19,11 @@ pub fn Lesson.of(roll: Roll) -> Lesson? {
 
 pub fn Lesson.roll(self) -> Roll { @finished.roll }
 
-pub fn Lesson.start(self) -> Lab { Lab(@finished.roll) }
+pub fn Lesson.start(self) -> Lab {
+  claim identical(result.roll, @finished.roll) and result.swaps.is_empty()
+
+  Lab(@finished.roll)
+}
 
 // The fewest swaps that get everyone home.
 pub fn Lesson.par(self) -> Size { @finished.swaps.size }
