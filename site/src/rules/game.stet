@@ -41,6 +41,9 @@ pub type Game {
   claim every lab in @timeline { identical(@lesson.start().replayed(lab.swaps), some(lab)) }
   claim if @picked is some(seat) { seat < @lab.words.size }
   claim every method { identical(@lesson, old @lesson) }
+  // The search's advice is never on show for free, and nothing but finishing wipes out the debt.
+  claim @had_help or (@hint is none and @news is not :hinted | :no_way_home)
+  claim every method { @had_help or not old @had_help or old @lab.is_solved() }
 
 // The swaps that have been made, and then those that Redo would bring back.
 spec fn line_of(timeline: [Lab]) -> [Pair] {
@@ -105,6 +108,14 @@ pub fn Game.play(edit self, move: Move) {
     }
   }
 
+  // Help is a Hint, or a Rescue that goes back. Every other move is free.
+  claim @had_help
+    == if was.lab.is_solved() {
+      was.had_help and move != :start_again
+    } else {
+      was.had_help or move == :hint or (move == :rescue and @lab.swaps.size < made)
+    }
+
   match move {
     :pick(seat) => @pick(seat)
     :put_back => @put_back()
@@ -164,6 +175,8 @@ fn Game.offer(edit self, pair: Pair) {
 
 // The words have changed, so whatever was picked or hinted is out of date.
 fn Game.arrive(edit self, news: News) {
+  proved require news is :swapped(_) | :went_back(_)
+
   @picked = none
   @hint = none
   @news = news
@@ -235,11 +248,21 @@ pub fn Game.log(self) -> List<Entry> {
   entries
 }
 
-pub fn Game.is_at_par(self) -> Bool { @lab.swaps.size <= @lesson.par() }
+pub fn Game.is_at_par(self) -> Bool {
+  claim result == (@lab.swaps.size <= @lesson.finished.swaps.size)
+
+  @lab.swaps.size <= @lesson.par()
+}
 
 // One for getting everyone home, one for the fewest swaps, and one for doing it without help.
 pub fn Game.stars(self) -> Int {
+  spec is_over_par = @lab.swaps.size > @lesson.finished.swaps.size
   claim (result == 0) == (@lab.words != @lab.roll.names())
+  claim result == 0
+    or result == 3 - (if is_over_par { 1 } else { 0 }) - (if @had_help { 1 } else { 0 })
+
+  // Full marks never go to someone who was helped, or who took a longer way than the search's.
+  claim result < 3 or not (@had_help or is_over_par)
 
   if not @lab.is_solved() { return 0 }
   [true, @is_at_par(), not @had_help].count(is_earned => is_earned)

@@ -60,6 +60,15 @@ test "a hint costs a star, and so does a longer way home" {
   expect game.stars() == 2 and helped.stars() == 1
 }
 
+test "a hint costs just one star at par, even if it's undone and asked for again" {
+  var game = game_with(["TEN"], 1)
+  for move in [Move.hint, :pick(0), :pick(2), :undo, :hint, :redo, :pick(1), :pick(2)] {
+    game.play(move)
+  }
+
+  expect game.stars() == 2
+}
+
 test "a rescue goes back to the last position with a way home" {
   var game = game_with(["TIN", "BOG"], 2)
 
