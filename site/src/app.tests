@@ -1,4 +1,4 @@
-import test_tabs { css, open_tab }
+import test_tabs { css, open_tab, wait }
 import ./playing { counters, pick, screen, words }
 
 with test_tabs
@@ -93,6 +93,18 @@ test "two tabs that play at once both keep their stars" {
   pick(right, "CHAMP MISS BOT MASS")
   left.click("Timetable")
   expect left.is_visible("6 of 36 stars")
+}
+
+test "a hint in one tab costs its star in another that has the same class open" {
+  (left, right) = (open_tab("/?class=1"), open_tab("/?class=1"))
+  left.click("Hint")
+  pick(right, "BALL TEN")
+  if each(false, true) { right.reload() }
+  pick(right, "TAN PET")
+  wait(2s)
+  expect right.texts(css(".marks li:not(:has(.earned))")) == ["The machine helped"]
+  left.click("Timetable")
+  expect left.is_visible("2 of 36 stars")
 }
 
 test "clicking at random never breaks the page" {

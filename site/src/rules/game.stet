@@ -63,21 +63,28 @@ pub fn Game.new(take lesson: Lesson) -> Game {
 pub fn Game.resume(lesson: Lesson, swaps: [Pair], had_help: Bool) -> Game {
   claim identical(result.lesson, lesson) and result.line() == result.lab.swaps
   claim identical(result.lab, lesson.start().replayed(swaps) else lesson.start())
+  claim result.had_help == had_help
 
   var game = Game(lesson)
+  game.had_help = had_help
   if game.lab.after(swaps) is none { return game }
   for at, pair in swaps {
-    invariant identical(game.lesson, lesson)
-      and game.lab.swaps == swaps[..at]
-      and game.line() == game.lab.swaps
+    invariant identical(game.lesson, lesson) and game.had_help == had_help
+    invariant game.lab.swaps == swaps[..at] and game.line() == game.lab.swaps
 
     proof replays_as_far_as(lesson.start(), swaps, at + 1)
     prove game.lab.after_one(pair) is not none
     game.offer(pair)
   }
 
-  game.had_help = had_help
   game
+}
+
+// For help that was taken with this class somewhere else. It's too late once the game is won.
+pub fn Game.count_help(edit self) {
+  claim identical(self, Game { ..old self, had_help: old @had_help or not @lab.is_solved() })
+
+  if not @lab.is_solved() { @had_help = true }
 }
 
 // Everything that a player can do.

@@ -85,11 +85,12 @@ test "a teacher who can't be given goggles is no use to anyone" {
   expect game.stranded() == 0
 }
 
-test "a saved attempt is resumed only if the machine would take it" {
+test "saved swaps are resumed only if the machine would take them, but help counts anyway" {
   lesson = game_with(["TEN"], 1).lesson
   resumed = Game.resume(lesson, [pair(0, 2)], true)
   expect resumed.lab.words == ["BELL", "PET", "TAN"] and resumed.had_help and resumed.can_undo()
-  expect Game.resume(lesson, [pair(0, 2), pair(0, 2)], true) == Game(lesson)
+  expect Game.resume(lesson, [pair(0, 2), pair(0, 2)], true)
+    == Game { ..Game(lesson), had_help: true }
   expect Game.resume(lesson, [pair(0, 9)], false) == Game(lesson)
 }
 

@@ -21,6 +21,11 @@ pub fn Progress.new() -> Progress { Progress {} }
 
 pub fn Progress.stars(self, id: ClassId) -> Stars { @best.get(id.code()) else 0 }
 
+// Whether this class has had help in any tab, since it was last finished.
+pub fn Progress.had_help(self, id: ClassId) -> Bool {
+  @attempts.get(id.code()) is some(attempt) and attempt.had_help
+}
+
 pub fn Progress.resume(self, id: ClassId, lesson: Lesson) -> Game {
   attempt = @attempts.get(id.code()) else return Game(lesson)
   Game.resume(lesson, attempt.swaps, attempt.had_help)
@@ -32,9 +37,10 @@ pub fn Progress.record(edit self, id: ClassId, game: Game) {
   claim every code, stars in old @best { @best.get(code) is some(now) and now >= stars }
 
   code = id.code()
+  had_help = game.had_help or @had_help(id)
   @attempts.retain((other, _) => other != code)
   if not game.lab.is_solved() {
-    @attempts[code] = Attempt { swaps: game.lab.swaps, had_help: game.had_help }
+    @attempts[code] = Attempt { swaps: game.lab.swaps, had_help }
   } else if id is :timetabled(_) {
     @best[code] = max(@stars(id), game.stars())
   }

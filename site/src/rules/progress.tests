@@ -20,6 +20,14 @@ test "the best result is kept, and a finished class starts afresh" {
   expect progress.resume(first, timetabled(1)) == played([])
 }
 
+test "an attempt from a tab that missed a hint doesn't wipe it out" {
+  var progress = Progress()
+  progress.record(first, played([], takes_hint: true))
+  progress.record(first, played([0, 2]))
+  expect progress.had_help(first) and not progress.had_help(ClassId.timetabled(2))
+  expect progress.resume(first, timetabled(1)).had_help
+}
+
 test "only the latest attempts are kept" {
   var progress = Progress()
   for seed in 0..50 {

@@ -22,6 +22,8 @@ pub view Classroom(id: ClassId, period: Period) {
   var listener = shortcuts.Listener()
 
   fn play(move: Move) {
+    // Another tab may have this class open too.
+    if saved.progress.had_help(id) { @game.count_help() }
     before = @game
     @game.play(move)
     @shows_report = false
