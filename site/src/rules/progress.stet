@@ -26,7 +26,14 @@ pub fn Progress.had_help(self, id: ClassId) -> Bool {
   @attempts.get(id.code()) is some(attempt) and attempt.had_help
 }
 
+spec fn Progress.saved_swaps(self, id: ClassId) -> [Pair] {
+  if @attempts.get(id.code()) is some(attempt) { attempt.swaps } else { [] }
+}
+
 pub fn Progress.resume(self, id: ClassId, lesson: Lesson) -> Game {
+  claim identical(result.lesson, lesson) and result.had_help == @had_help(id)
+  claim identical(result.lab, lesson.start().replayed(@saved_swaps(id)) else lesson.start())
+
   attempt = @attempts.get(id.code()) else return Game(lesson)
   Game.resume(lesson, attempt.swaps, attempt.had_help)
 }
@@ -35,6 +42,24 @@ pub fn Progress.resume(self, id: ClassId, lesson: Lesson) -> Game {
 pub fn Progress.record(edit self, id: ClassId, game: Game) {
   // Playing a class again never costs a star, there or anywhere else.
   claim every code, stars in old @best { @best.get(code) is some(now) and now >= stars }
+
+  // The only stars that are ever added are the ones that this game earned, on the timetable.
+  claim @stars(id)
+    == if id is :timetabled(_) { max(old @stars(id), game.stars()) } else { old @stars(id) }
+  claim every other, stars in @best { other == id.code() or (old @best).get(other) == stars }
+
+  // Coming back to an unfinished class finds it just as it was left.
+  claim if game.lab.is_solved() {
+    not @attempts.has(id.code())
+  } else {
+    identical(@resume(id, game.lesson).lab, game.lab)
+      and @had_help(id) == (game.had_help or old @had_help(id))
+  }
+
+  // No other attempt is touched, until there are too many.
+  claim (old @attempts).size >= most_attempts or every other, attempt in old @attempts {
+    other == id.code() or @attempts.get(other) == attempt
+  }
 
   code = id.code()
   had_help = game.had_help or @had_help(id)

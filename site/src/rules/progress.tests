@@ -28,6 +28,12 @@ test "an attempt from a tab that missed a hint doesn't wipe it out" {
   expect progress.resume(first, timetabled(1)).had_help
 }
 
+test "a surprise class earns no stars for the timetable" {
+  var progress = Progress()
+  progress.record(:surprise(:infants, 1), played([0, 2, 1, 2]))
+  expect progress == Progress()
+}
+
 test "only the latest attempts are kept" {
   var progress = Progress()
   for seed in 0..50 {
@@ -36,5 +42,6 @@ test "only the latest attempts are kept" {
   }
 
   expect progress.attempts.size == 40 and not progress.attempts.has("infants-0")
+  expect progress.attempts.has("infants-11") and not progress.attempts.has("infants-10")
   expect progress.resume(first, timetabled(1)).lab.words == ["BELL", "PET", "TAN"]
 }
