@@ -26,6 +26,12 @@ pub fn ClassId.parse(code: Str) -> ClassId? {
   if 1 <= number <= term.class_count { :timetabled(number) } else { none }
 }
 
+// A link opens the class that it was made for, so no two classes share a code either.
+pub proof fn code_names_its_class(id: ClassId) {
+  require id is not :timetabled(number) or 1 <= number <= term.class_count
+  claim ClassId.parse(id.code()) == id
+}
+
 pub fn ClassId.period(self) -> Period? {
   match self {
     :timetabled(number) => term.period(number)

@@ -9,6 +9,15 @@ pub type Outlook = takes(mine: Word, theirs: Word) | refuses(Refusal)
 
 // It's none if the two seats are the same.
 pub fn outlook(lab: Lab, seat: Seat, partner: Seat) -> Outlook? {
+  // A card's forecast is what the swap then does.
+  claim if Pair.between(seat, partner) is some(pair) {
+    if lab.after_one(pair) is some(next) {
+      result == :takes(next.words[seat], next.words[partner])
+    } else {
+      result is some(:refuses(_))
+    }
+  }
+
   pair = try Pair.between(seat, partner)
   (first, second) = lab.preview(pair) catch refusal { return :refuses(refusal) }
   if seat == pair.first { :takes(first, second) } else { :takes(second, first) }
