@@ -12,6 +12,15 @@ test "a link opens its class, and a bad link says so" {
   expect words(tab) == "BALL PET TEN"
 }
 
+// The rules' tests run as native code, and a friend's browser runs JavaScript.
+test "a surprise link opens the class that it always has" {
+  tab = open_tab("/?class=juniors-4821")
+  expect words(tab) == "RED HATCH FILL BOT BUD STUCK HUT HULL"
+    and counters(tab) == ["4/8", "0", "7"]
+  tab.visit("/?class=seniors-99999")
+  expect words(tab) == "MOON BOUT LOAD BOAST BREAD DEER CREEK FAIL PEER"
+}
+
 test "an unfinished class is still there after a reload, and can be undone" {
   tab = open_tab("/?class=3")
   pick(tab, "BEG MISS PAN MESS")

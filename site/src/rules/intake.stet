@@ -1,4 +1,5 @@
 // Makes up new classes. The same seed always gives the same class, so a link can name one.
+// Nearly any change here changes what shared links open, which catalogue.tests is there to catch.
 import random { Rng }
 import ./lesson { Lesson }
 import ./roll { Roll }

@@ -3,6 +3,9 @@
 // Each line of words.txt has a word and then its clue. An uncommon word has no clue, so a swap may
 // make it, but it's never anyone's name. When you add a word, add every everyday word that has the
 // same consonants, or the machine will refuse swaps that look fair.
+//
+// Surprise classes are drawn from this list, so only a clue's wording can change without changing
+// what shared links open.
 import ./spelling { Word, frame_of }
 
 const source: Str = embed "words.txt"
