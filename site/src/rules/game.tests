@@ -1,5 +1,7 @@
 import ./samples { bell_and_pat, pair, timetabled }
 import ./spelling { vowels_of }
+import ./survey { Survey }
+import ./term
 
 fn game_with(teachers: [Word], goggles: Size) -> Game {
   Game(Lesson.of(bell_and_pat(teachers, goggles)) else panic("there's no way home"))
@@ -94,6 +96,14 @@ test "saved swaps are resumed only if the machine would take them, but help coun
   expect Game.resume(lesson, [pair(0, 9)], false) == Game(lesson)
 }
 
+test "a save that was edited to go on past the finish stays finished once it's undone" {
+  lesson = game_with(["TEN", "BAG"], 2).lesson
+  var game = Game.resume(lesson, [pair(0, 2), pair(1, 2), pair(0, 3)], false)
+  expect game.lab.words == ["BALL", "PAT", "TEN", "BEG"]
+  game.play(:undo)
+  expect game.lab.is_solved() and not game.can_redo()
+}
+
 type Step = swap(u8, u8) | undo | redo | hint
 
 test "whatever the player does, no vowel is lost, and help leads home" (
@@ -122,6 +132,32 @@ test "whatever the player does, no vowel is lost, and help leads home" (
     next = game.hint else panic("the hints ran out")
     game.pick_all([next.first, next.second])
     expect game.news == :swapped(next)
+  }
+}
+
+test "Hint, Rescue and Dead end are right in every position of every class on the timetable" {
+  set_time_limit(120s)
+  lesson = timetabled(each(1..=term.class_count))
+  survey = Survey(lesson.start())
+  for lab in survey.labs.filter(lab => not lab.is_solved()) {
+    game = Game.resume(lesson, lab.swaps, false)
+    var hinted = copy game, rescued = copy game
+    hinted.play(:hint)
+    rescued.play(:rescue)
+
+    if survey.fewest_from(lab) is some(fewest) {
+      next = lab.after([hinted.hint else panic("there's a way home")]) else panic("it's refused")
+      expect survey.fewest_from(next) == fewest - 1 and hinted.news == :hinted
+      expect rescued == game and not game.is_stuck()
+    } else {
+      expect hinted.hint is none and hinted.news == :no_way_home
+
+      // There's a way home from where Rescue stops, and none from one swap later.
+      kept = rescued.lab.swaps.size
+      later = rescued.lab.after([lab.swaps[kept]]) else panic("it was taken before")
+      expect survey.fewest_from(rescued.lab) is not none and survey.fewest_from(later) is none
+      expect rescued.news == :went_back(lab.swaps.size - kept)
+    }
   }
 }
 

@@ -1,6 +1,9 @@
+import ./intake { Level }
 import ./roll { Roll }
-import ./samples { bell_and_pat, pair }
+import ./samples { bell_and_pat, pair, timetabled }
 import ./spelling { Word }
+import ./survey { Survey }
+import ./term
 
 test "a teacher who shares a pupil's vowel can do it alone" {
   expect shortest_way_home(Lab(bell_and_pat(["TEN"], 1))) == some([pair(0, 2), pair(1, 2)])
@@ -56,4 +59,44 @@ test "it agrees with trying everything, wherever the game has got to" (
   route = shortest_way_home(lab)
   expect route?.size == fewest_swaps(lab)
   if route is some(steps) { expect lab.after(steps)?.words == some(roll.names()) }
+}
+
+// Returns how many positions it compared.
+fn compare_everywhere(start: Lab) -> Int {
+  survey = Survey(start)
+  for lab in survey.labs {
+    route = shortest_way_home(lab)
+    expect route?.size == survey.fewest_from(lab)
+    if route is some(steps) { expect lab.after(steps)?.words == some(lab.roll.names()) }
+  }
+
+  survey.labs.size
+}
+
+test "it agrees with trying everything, in every position of every class on the timetable" {
+  set_time_limit(120s)
+  positions = [3, 13, 77, 77, 392, 820, 201, 936, 96, 9301, 1726, 832]
+  number = each(1..=term.class_count)
+  expect compare_everywhere(timetabled(number).start()) == positions[number - 1]
+}
+
+fn surprise(level: Level, seed: u32) -> Lab {
+  intake.make_lesson(level, seed)?.start() else panic("every seed gives a class")
+}
+
+test "it agrees in every position of a few surprise classes" {
+  set_time_limit(120s)
+  expect compare_everywhere(surprise(each(Level.all), u32(each(0..5)))) > 100
+}
+
+// A whole surprise class can have tens of thousands of positions, so this begins a few swaps in.
+test "it agrees in the rest of any surprise class" (level: Level, seed: u32, moves: [u8; 4]) {
+  set_time_limit(120s)
+  var lab = surprise(level, seed)
+  for move in moves {
+    choices = lab.pairs().filter_map(pair => lab.after([pair]))
+    if not choices.is_empty() { lab = choices[Int(move) % choices.size] }
+  }
+
+  _ = compare_everywhere(lab)
 }
