@@ -41,6 +41,10 @@ pub type Game {
   claim every lab in @timeline { identical(@lesson.start().replayed(lab.swaps), some(lab)) }
   claim if @picked is some(seat) { seat < @lab.words.size }
   claim every method { identical(@lesson, old @lesson) }
+  // A hint never goes stale: for as long as it's on show, it's the start of a way home.
+  claim if @hint is some(pair) {
+    any route: List<Pair> { route.first() == pair and @lab.is_led_home_by(route) }
+  }
   // The search's advice is never on show for free, and nothing but finishing wipes out the debt.
   claim @had_help or (@hint is none and @news is not :hinted | :no_way_home)
   claim every method { @had_help or not old @had_help or old @lab.is_solved() }
@@ -115,6 +119,9 @@ pub fn Game.play(edit self, move: Move) {
     }
   }
 
+  // A Rescue never leaves the player at a dead end.
+  claim move != :rescue or @lab.has_way_home()
+
   // Help is a Hint, or a Rescue that goes back. Every other move is free.
   claim @had_help
     == if was.lab.is_solved() {
@@ -170,20 +177,23 @@ fn Game.put_back(edit self) {
 }
 
 fn Game.offer(edit self, pair: Pair) {
-  @lab.swap(pair) catch refusal {
+  var next = @lab
+  next.swap(pair) catch refusal {
     @news = :refused(pair, refusal)
     return
   }
 
-  @timeline.truncate(@lab.swaps.size)
-  @timeline.push(@lab)
-  @arrive(:swapped(pair))
+  count = next.swaps.size
+  @timeline.truncate(count)
+  @timeline.push(next)
+  @arrive(count, :swapped(pair))
 }
 
-// The words have changed, so whatever was picked or hinted is out of date.
-fn Game.arrive(edit self, news: News) {
+// Moves to the lab after this many swaps, where whatever was picked or hinted is out of date.
+fn Game.arrive(edit self, count: Size, news: News) {
   proved require news is :swapped(_) | :went_back(_)
 
+  @lab = @timeline[count]
   @picked = none
   @hint = none
   @news = news
@@ -199,14 +209,13 @@ pub fn Game.can_redo(self) -> Bool {
 fn Game.go_back(edit self, swaps: Size) {
   if not @can_undo() { return }
   steps = min(swaps, @lab.swaps.size)
-  @lab = @timeline[@lab.swaps.size - steps]
-  @arrive(:went_back(steps))
+  @arrive(@lab.swaps.size - steps, :went_back(steps))
 }
 
 fn Game.redo(edit self) {
   if not @can_redo() { return }
-  @lab = @timeline[@lab.swaps.size + 1]
-  @arrive(:swapped(@lab.swaps.last() else panic("every step is a swap")))
+  made = @lab.swaps.size
+  @arrive(made + 1, :swapped(@timeline[made + 1].swaps[made]))
 }
 
 fn Game.ask_for_hint(edit self) {
@@ -219,6 +228,10 @@ fn Game.ask_for_hint(edit self) {
 
 // Goes back just far enough that there's a way home again. The start always has one.
 fn Game.rescue(edit self) {
+  claim @lab.has_way_home()
+
+  prove @timeline[0].is_led_home_by(@lesson.finished.swaps)
+  prove if @lab.is_solved() { @lab.is_led_home_by([]) }
   if not @can_undo() { return }
   var kept = @lab.swaps.size
   while kept > 0 and search.shortest_way_home(@timeline[kept]) is none { kept -= 1 }

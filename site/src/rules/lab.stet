@@ -235,6 +235,14 @@ pub fn Lab.after(self, route: [Pair]) -> Lab? {
   lab
 }
 
+pub spec fn Lab.is_led_home_by(self, route: [Pair]) -> Bool {
+  @replayed(route) is some(finished) and finished.words == @roll.names()
+}
+
+pub spec fn Lab.has_way_home(self) -> Bool {
+  any route: List<Pair> { @is_led_home_by(route) }
+}
+
 // If the machine takes a whole route, it takes the start of it.
 pub proof fn replays_as_far_as(lab: Lab, route: [Pair], count: Int) {
   require 0 <= count <= route.size and lab.replayed(route) is not none

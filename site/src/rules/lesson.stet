@@ -3,18 +3,18 @@ import ./lab { Lab }
 import ./roll { Roll }
 import ./search
 
-// It holds a finished game as its evidence. A Lab only ever changes by a swap that the machine
-// allows, so the swaps in this one are a legal way home.
+// It holds a finished game as its evidence. The machine takes each of its swaps in turn, from just
+// after the accident, so they're a legal way home.
 pub type Lesson { pub readonly finished: Lab }
   claim @finished.words == @finished.roll.names()
+  claim Lab(@finished.roll).is_led_home_by(@finished.swaps)
 
 // It's none unless a way home is found, and the machine then takes every step of it.
 pub fn Lesson.of(roll: Roll) -> Lesson? {
   claim if result is some(lesson) { lesson.roll() == roll }
 
   start = Lab(roll)
-  finished = try start.after(try search.shortest_way_home(start))
-  if finished.is_solved() { Lesson { finished } } else { none }
+  Lesson { finished: try start.after(try search.shortest_way_home(start)) }
 }
 
 pub fn Lesson.roll(self) -> Roll { @finished.roll }

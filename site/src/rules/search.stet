@@ -1,5 +1,5 @@
-// Looks for a shortest way home. It works on numbers in place of words, for speed, and nothing here
-// is proved. So whoever uses a route puts it through the real machine.
+// Looks for a shortest way home. It works on numbers in place of words, for speed, and its steps
+// aren't proved. So every route is put through the real machine before anyone is given it.
 import ./lab { Lab, Pair }
 import ./spelling { respell, vowels_of }
 import ./words { is_listed }
@@ -36,6 +36,14 @@ type Search {
 
 // It's none if there's no way home, and empty if everyone is home already.
 pub fn shortest_way_home(lab: Lab) -> List<Pair>? {
+  claim if result is some(route) { lab.is_led_home_by(route) }
+
+  route = try propose_route(lab)
+  if lab.after(route) is some(finished) and finished.is_solved() { return route }
+  panic("the search's route doesn't lead home")
+}
+
+fn propose_route(lab: Lab) -> List<Pair>? {
   vowel_sets = Set.of(lab.words.map(word => vowels_of(word))).keys()
   var search = Search(lab, vowel_sets)
   start = search.position_of(lab, vowel_sets)
