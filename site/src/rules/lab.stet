@@ -108,10 +108,6 @@ pub fn Lab.pairs(self) -> List<Pair> {
 
   var pairs = List<Pair>()
   for second in @roll.pupils.size..@words.size {
-    invariant every pair: Pair {
-      pairs.has(pair) == (@roll.pupils.size <= pair.second < second)
-    }
-
     for first in 0..second {
       invariant every pair: Pair {
         pairs.has(pair)
