@@ -230,8 +230,10 @@ fn Game.ask_for_hint(edit self) {
 fn Game.rescue(edit self) {
   claim @lab.has_way_home()
 
+  // There's a way home from the start and from the finish, where the search isn't asked.
   prove @timeline[0].is_led_home_by(@lesson.finished.swaps)
   prove if @lab.is_solved() { @lab.is_led_home_by([]) }
+
   if not @can_undo() { return }
   var kept = @lab.swaps.size
   while kept > 0 and search.shortest_way_home(@timeline[kept]) is none { kept -= 1 }

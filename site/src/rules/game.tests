@@ -151,6 +151,7 @@ test "Hint, Rescue and Dead end are right in every position of every class on th
       expect rescued == game and not game.is_stuck()
     } else {
       expect hinted.hint is none and hinted.news == :no_way_home
+      expect game.is_stuck() or lab.pairs().any(pair => lab.after([pair]) is not none)
 
       // There's a way home from where Rescue stops, and none from one swap later.
       kept = rescued.lab.swaps.size

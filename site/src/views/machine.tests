@@ -58,6 +58,20 @@ test "a dead end is announced, and Rescue goes back to where there's a way home"
   expect words(tab) == "BOG PIN MASS FLECK" and tab.is_visible("Hint")
 }
 
+test "it's a dead end too when everyone has a partner left, but no pair makes two words" {
+  tab = open_tab("/?class=7")
+  pick(tab, "POUR SAIL BEAT CROAK")
+  expect screen(tab) == "Dead end. There isn't a pair left that I can take."
+  expect tab.is_visible("Rescue")
+}
+
+test "the machine says when the goggles have run out" {
+  tab = open_tab("/?class=2")
+  pick(tab, "DIG MOSS CHAMP CUT")
+  expect screen(tab) == "Refused. There aren't enough goggles to draft another teacher."
+  expect words(tab) == "CHAMP DOG BOT CUT MISS"
+}
+
 test "a hint finds a dead end that doesn't show yet" {
   tab = open_tab("/?class=3")
 

@@ -45,3 +45,16 @@ test "a longer way home misses the star for par" {
   wait(2s)
   expect tab.texts(css(".marks li:not(:has(.earned))")) == ["8 swaps, but it can be done in 6"]
 }
+
+test "a surprise class leads on to another of its level" {
+  tab = open_tab("/?class=infants-0")
+  for _ in 0..5 {
+    tab.click("Hint")
+    pick(tab, tab.texts(css(".is-hinted .word")).join(" "))
+  }
+
+  wait(2s)
+  expect tab.texts(css("figcaption .letters")) == ["STIFF", "BURN", "BALL"]
+  tab.click("Next class")
+  expect tab.address().contains("class=infants-") and tab.count(css(".body:not(.is-home)")) == 3
+}
