@@ -31,31 +31,69 @@ Where [the brief](SPEC.md) was silent, these were decided:
   same vowels are refused, since nothing would change. Y is always a consonant.
 - **Undo turns the clock back.** A swap that's undone never happened, so that pair is free again.
 - **A class earns up to three stars:** for finishing, for par, and for using no Hint or Rescue. Help
-  counts until the class is finished, even after a Restart.
+  counts until the class is finished, even after a Restart, or in another tab.
+- **The latest 40 unfinished attempts are kept.** An older one is forgotten, along with its help.
 
 ## What's proved
 
+These hold for every call that returns. It isn't proved that nothing panics, or that the search ends.
+
+**The machine**
+
 - A swap gives each word the other's vowels in order, keeps its consonants where they were, and
   changes nobody else. A refused swap changes nothing.
-- The machine takes a pair exactly when the rules above allow it.
+- The machine takes a pair exactly when the rules above allow it, and the forecast that's worked out
+  for a card is what the swap then does.
 - In every position, each body is a word in the list and has its own consonants, and its vowels are
-  the ones that the recorded swaps brought it. No pair is on record twice, no two pupils are on it
-  together, and no more teachers have swapped than there are goggles.
+  the ones that the recorded swaps brought it. Nobody's vowels have been lost or doubled. No pair is
+  on record twice, and no two pupils are on it together.
+- Just the teachers who have swapped wear goggles, and there are never more of them than pairs.
 - The accident leaves each pupil with their own consonants, and with a classmate's vowels that differ
-  from their own.
-- A class gives no stars until everyone is home, and recording an attempt never lowers a best score.
+  from their own. The pupils hold the same vowels between them as before.
 
-Rule 4 is checked for every class, as it's opened: the route that the search finds is played through
-the proved machine. It's proved that there's no class to play unless that ends with everyone home.
+**A game**
+
+- It's always the class that was opened, in the position that its swaps lead to from the accident.
+- Undo takes back the last swap, Redo brings back the one that was undone, Restart takes back all of
+  them, and Rescue takes back only the latest. Only a second pick makes a new swap, and after that
+  there's nothing to redo. A finished game stays finished until it's restarted.
+- After a Rescue there's a way home.
+- There are no stars until everyone is home. Then there are three, less one for going over par and
+  one for help. A Hint counts as help, and so does a Rescue that goes back. No other move does, and
+  no move wipes it out before the game is finished.
+
+**Saving and links**
+
+- Recording a game on the timetable leaves the better of its stars and that class's best so far. It
+  changes no other class's stars.
+- Resuming an unfinished game that has just been recorded gives the same position, and any help still
+  counts. If the machine would refuse a saved swap, the class starts from the accident.
+- Recording a game drops no other class's attempt while fewer than 40 are kept.
+- The code in a link reads back as the level and seed, or the number, that it was written from.
+
+## What's checked as it runs
+
+Every route that the search finds is played through the proved machine, and the page panics unless
+that ends with everyone home. Given that check, it's proved that a class is offered only with a legal
+way home (rule 4), and that a hint is the first swap of one for as long as it's on show.
 
 ## What's only tested
 
 - Which letters are vowels, and reading the word list. The proofs take both as given.
-- That the search finds a way home whenever there is one, and a shortest one. Par, hints and dead
-  ends rest on that. It's compared with trying every order of swaps, on small classes.
-- That all twelve classes are offered, and that a seed gives a surprise class.
-- Undo, the second and third stars, saving, and everything that the page shows. Page tests play the
-  whole term, and read back the cards, the counters, the tape and the reports.
+- That the search finds a way home whenever there is one, and a shortest one. Par rests on that, and
+  so does "There's no way home from here". The search is compared with trying every order of swaps, in
+  every position of all twelve classes and of fifteen surprise classes, and from the middle of
+  generated ones.
+- That a Hint is on a shortest way home, that Rescue goes back no further than it must, and that
+  "Dead end" is true. These are tried in all the twelve classes' unfinished positions.
+- That all twelve classes are offered, and that a seed gives a surprise class. The tests try a sample
+  of seeds. All 100,000 that the page draws from were tried once by hand, at each level.
+- That a shared link still opens the same words. Eight classes are written out in
+  [catalogue.tests](site/src/rules/catalogue.tests), and checksums cover 600 more and the word list.
+  If one of those fails, the change would alter links that people have shared.
+- Which reason a refusal gives, and everything that the page does: that a button makes its move, that
+  a game is saved after each swap, that a hint reaches other tabs, and all that's shown. Page tests
+  play the whole term, and read back the cards, the counters, the tape and the reports.
 
 The sounds are played in the tests, but nobody has listened to them. The word list was written by
 hand with no dictionary to check it against, and leaves out rare words on purpose.
