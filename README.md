@@ -47,7 +47,7 @@ These hold for every call that returns. It isn't proved that nothing panics, or 
 - In every position, each body is a word in the list and has its own consonants, and its vowels are
   the ones that the recorded swaps brought it. Nobody's vowels have been lost or doubled. No pair is
   on record twice, and no two pupils are on it together.
-- Just the teachers who have swapped wear goggles, and there are never more of them than pairs.
+- Just the teachers who have swapped have goggles, one pair each, and never more than the class has.
 - The accident leaves each pupil with their own consonants, and with a classmate's vowels that differ
   from their own. The pupils hold the same vowels between them as before.
 
@@ -55,8 +55,8 @@ These hold for every call that returns. It isn't proved that nothing panics, or 
 
 - It's always the class that was opened, in the position that its swaps lead to from the accident.
 - Undo takes back the last swap, Redo brings back the one that was undone, Restart takes back all of
-  them, and Rescue takes back only the latest. Only a second pick makes a new swap, and after that
-  there's nothing to redo. A finished game stays finished until it's restarted.
+  them, and Rescue goes back to an earlier position or stays put. Only a second pick makes a new
+  swap, and after that there's nothing to redo. A finished game stays finished until it's restarted.
 - After a Rescue there's a way home.
 - There are no stars until everyone is home. Then there are three, less one for going over par and
   one for help. A Hint counts as help, and so does a Rescue that goes back. No other move does, and
@@ -81,8 +81,8 @@ way home (rule 4), and that a hint is the first swap of one for as long as it's 
 
 - Which letters are vowels, and reading the word list. The proofs take both as given.
 - That the search finds a way home whenever there is one, and a shortest one. Par rests on that, and
-  so does "There's no way home from here". The search is compared with trying every order of swaps, in
-  every position of all twelve classes and of fifteen surprise classes, and from the middle of
+  so does "There's no way home from here". The search is compared with trying every order of swaps,
+  in every position of all twelve classes and of fifteen surprise classes, and from the middle of
   generated ones.
 - That a Hint is on a shortest way home, that Rescue goes back no further than it must, and that
   "Dead end" is true. These are tried in all the twelve classes' unfinished positions.
