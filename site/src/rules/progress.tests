@@ -45,3 +45,15 @@ test "only the latest attempts are kept" {
   expect progress.attempts.has("infants-11") and not progress.attempts.has("infants-10")
   expect progress.resume(first, timetabled(1)).lab.words == ["BELL", "PET", "TAN"]
 }
+
+test "no number of surprise classes pushes out an attempt on the timetable, or its hint" {
+  var progress = Progress()
+  progress.record(first, played([0, 2], takes_hint: true))
+  for seed in 0..50 {
+    progress.record(:surprise(:infants, u32(seed)), played([0, 2]))
+  }
+
+  resumed = progress.resume(first, timetabled(1))
+  expect resumed.lab.words == ["BELL", "PET", "TAN"] and resumed.had_help
+  expect progress.attempts.size == 40
+}
