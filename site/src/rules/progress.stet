@@ -56,9 +56,16 @@ pub fn Progress.record(edit self, id: ClassId, game: Game) {
       and @had_help(id) == (game.had_help or old @had_help(id))
   }
 
-  // No other attempt is touched, until there are too many.
-  claim (old @attempts).size >= most_attempts or every other, attempt in old @attempts {
-    other == id.code() or @attempts.get(other) == attempt
+  // No other attempt is touched until there are too many. Even then it's just one, and never at a
+  // class on the timetable.
+  claim every other, attempt in old @attempts {
+    other == id.code()
+      or @attempts.get(other) == attempt
+      or ((old @attempts).size >= most_attempts
+        and ClassId.parse(other) is not some(:timetabled(_))
+        and every third, _ in old @attempts {
+          third == id.code() or third == other or @attempts.has(third)
+        })
   }
 
   code = id.code()
