@@ -32,7 +32,8 @@ Where [the brief](SPEC.md) was silent, these were decided:
 - **Undo turns the clock back.** A swap that's undone never happened, so that pair is free again.
 - **A class earns up to three stars:** for finishing, for par, and for using no Hint or Rescue. Help
   counts until the class is finished, even after a Restart, or in another tab.
-- **The latest 40 unfinished attempts are kept.** An older one is forgotten, along with its help.
+- **Up to 40 unfinished attempts are kept.** Past that, the oldest at a surprise class is forgotten,
+  along with its help. One on the timetable never is.
 
 ## What's proved
 
@@ -68,7 +69,8 @@ These hold for every call that returns. It isn't proved that nothing panics, or 
   changes no other class's stars.
 - Resuming an unfinished game that has just been recorded gives the same position, and any help still
   counts. If the machine would refuse a saved swap, the class starts from the accident.
-- Recording a game drops no other class's attempt while fewer than 40 are kept.
+- Recording a game drops no other class's attempt while fewer than 40 are kept. After that it drops
+  one at most, and never one on the timetable. That it's the oldest is only tested.
 - The code in a link reads back as the level and seed, or the number, that it was written from.
 
 ## What's checked as it runs

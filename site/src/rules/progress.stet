@@ -14,7 +14,7 @@ Attempt is Json
 pub type Progress { best: Map<Text, Stars> = Map(), attempts: Map<Text, Attempt> = Map() }
 pub Progress is Json
 
-// Surprise classes never run out, so only the latest attempts are kept.
+// Surprise classes never run out, so the oldest attempt at one is dropped to stay within this.
 const most_attempts = 40
 
 pub fn Progress.new() -> Progress { Progress {} }
@@ -77,11 +77,12 @@ pub fn Progress.record(edit self, id: ClassId, game: Game) {
     @best[code] = max(@stars(id), game.stars())
   }
 
-  if @attempts.size > most_attempts {
-    oldest = @attempts.keys()[0]
-    @attempts.retain((other, _) => other != oldest)
-  }
+  if @attempts.size <= most_attempts { return }
+  surprises = @attempts.keys().filter(other => other != code and not is_timetabled(other))
+  if surprises.first() is some(oldest) { @attempts.retain((other, _) => other != oldest) }
 }
+
+fn is_timetabled(code: Str) -> Bool { ClassId.parse(code) is some(:timetabled(_)) }
 
 // The first class on the timetable that hasn't been finished, if there is one.
 pub fn Progress.next_class(self) -> ClassId? {
