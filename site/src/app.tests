@@ -116,6 +116,15 @@ test "a hint in one tab costs its star in another that has the same class open" 
   expect left.is_visible("2 of 36 stars")
 }
 
+test "a tab that was left open doesn't wipe out the swaps made in another" {
+  (stale, busy) = (open_tab("/?class=3"), open_tab("/?class=3"))
+  pick(busy, "PAN MISS BEG FLOCK BOG MASS")
+  busy.close()
+  stale.click("Hint")
+  stale.reload()
+  expect words(stale) == "BAG PIN MOSS FLECK"
+}
+
 test "clicking at random never breaks the page" {
   set_time_limit(120s)
   open_tab("/?class={each("1", "5", "seniors-3")}").run_random_steps(60)
