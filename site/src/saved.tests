@@ -1,0 +1,48 @@
+import random { Rng }
+import test_tabs { BrowserTab, css, open_tab }
+import ./playing { words }
+import ./rules/game { Move }
+import ./rules/samples { timetabled }
+
+with test_tabs
+
+// Opening tabs is slow, so this draws a few long sessions and not many short ones.
+test "two tabs on one class play one game between them" {
+  set_time_limit(120s)
+  class = each(1, 2, 5)
+  var rng = random.new(u32(class)), game = Game(timetabled(class))
+  tabs = [open_tab("/?class={class}"), open_tab("/?class={class}")]
+  for _ in 0..30 {
+    tab = tabs[rng.below(2)]
+    take_turn(tab, edit game, edit rng)
+    if game.lab.is_solved() {
+      expect words(tab) == game.lab.words.join(" ")
+      press(tab, "Restart", :start_again, edit game)
+    }
+
+    expect tabs.all(either => words(either) == game.lab.words.join(" "))
+  }
+}
+
+// Does something in the tab, and the same in the game that both tabs should be showing.
+fn take_turn(tab: BrowserTab, edit game: Game, edit rng: Rng) {
+  match rng.below(8) {
+    0 => if game.can_undo() { press(tab, "Undo", :undo, edit game) }
+    1 => if game.can_undo() { press(tab, "Restart", :start_again, edit game) }
+    2 => if tab.is_visible("Hint") { press(tab, "Hint", :hint, edit game) }
+    3 => tab.reload()
+    else => {
+      fair = game.lab.pairs().filter(pair => game.lab.after([pair]) is not none)
+      pair = rng.choice(fair) else return
+      for seat in [pair.first, pair.second] {
+        tab.click(css("#seat-{seat}"))
+        game.play(:pick(seat))
+      }
+    }
+  }
+}
+
+fn press(tab: BrowserTab, button: Str, move: Move, edit game: Game) {
+  tab.click(button)
+  game.play(move)
+}
