@@ -32,6 +32,8 @@ Where [the brief](SPEC.md) was silent, these were decided:
 - **Undo turns the clock back.** A swap that's undone never happened, so that pair is free again.
 - **A class earns up to three stars:** for finishing, for par, and for using no Hint or Rescue. Help
   counts until the class is finished, even after a Restart, or in another tab.
+- **Tabs on the same class share one attempt.** A swap or help in one shows in the others, which
+  lose their pick and their Redo. When one finishes the class, the others start afresh.
 - **Up to 40 unfinished attempts are kept.** Past that, the oldest at a surprise class is forgotten,
   along with its help. One on the timetable never is.
 
@@ -69,6 +71,8 @@ These hold for every call that returns. It isn't proved that nothing panics, or 
   changes no other class's stars.
 - Resuming an unfinished game that has just been recorded gives the same position, and any help still
   counts. If the machine would refuse a saved swap, the class starts from the accident.
+- Catching up with another tab gives the saved position and help, and leaves a game alone if it's
+  there already. A finished game is left alone too, until its class has another attempt saved.
 - Recording a game drops no other class's attempt while fewer than 40 are kept. After that it drops
   one at most, and never one on the timetable. That it's the oldest is only tested.
 - The code in a link reads back as the level and seed, or the number, that it was written from.
@@ -94,8 +98,9 @@ way home (rule 4), and that a hint is the first swap of one for as long as it's 
   [catalogue.tests](site/src/rules/catalogue.tests), and checksums cover 600 more and the word list.
   If one of those fails, the change would alter links that people have shared.
 - Which reason a refusal gives, and everything that the page does: that a button makes its move, that
-  a game is saved after each swap, that a hint reaches other tabs, and all that's shown. Page tests
-  play the whole term, and read back the cards, the counters, the tape and the reports.
+  a game is saved after each swap, that a tab catches up whenever another saves, and all that's
+  shown. Page tests play the whole term, and read back the cards, the counters, the tape and the
+  reports.
 
 The sounds are played in the tests, but nobody has listened to them. The word list was written by
 hand with no dictionary to check it against, and leaves out rare words on purpose.

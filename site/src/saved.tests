@@ -1,10 +1,44 @@
 import random { Rng }
-import test_tabs { BrowserTab, css, open_tab }
-import ./playing { words }
+import test_tabs { BrowserTab, css, open_tab, wait }
+import ./playing { pick, words }
 import ./rules/game { Move }
 import ./rules/samples { timetabled }
 
 with test_tabs
+
+test "a class that's finished in one tab starts afresh in the other, without its hint" {
+  (left, right) = (open_tab("/?class=1"), open_tab("/?class=1"))
+  left.click("Hint")
+  pick(left, "BALL TEN TAN PET")
+  wait(2s)
+  expect left.is_visible("The machine helped") and words(right) == "BALL PET TEN"
+
+  // The finished tab joins in, or Play again there would wipe out this swap.
+  pick(right, "BALL TEN")
+  expect words(left) == "BELL PET TAN" and left.count(css("dialog")) == 0
+  pick(right, "TAN PET")
+  wait(2s)
+  expect right.is_visible("All your own work")
+}
+
+test "playing another class elsewhere leaves a tab's pick and its Redo alone" {
+  (left, right) = (open_tab("/?class=1"), open_tab("/?class=2"))
+  pick(left, "BALL TEN")
+  left.click("Undo")
+  pick(left, "PET")
+  pick(right, "DIG MOSS")
+  expect left.texts(css("[aria-pressed=true] .word")) == ["PET"] and not left.is_disabled("Redo")
+}
+
+test "a class can be played to the end when nothing can be saved" {
+  tab = open_tab("/?class=2")
+  pick(tab, "DIG MOSS")
+  tab.set_storage_full(true)
+  pick(tab, "CHAMP MISS")
+  expect tab.is_visible("Your changes couldn't be saved on this device.")
+  pick(tab, "BOT MASS")
+  expect words(tab) == "CHIMP DOG BAT CUT MOSS"
+}
 
 // Opening tabs is slow, so this draws a few long sessions and not many short ones.
 test "two tabs on one class play one game between them" {

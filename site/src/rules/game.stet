@@ -84,13 +84,6 @@ pub fn Game.resume(lesson: Lesson, swaps: [Pair], had_help: Bool) -> Game {
   game
 }
 
-// For help that was taken with this class somewhere else. It's too late once the game is won.
-pub fn Game.count_help(edit self) {
-  claim identical(self, Game { ..old self, had_help: old @had_help or not @lab.is_solved() })
-
-  if not @lab.is_solved() { @had_help = true }
-}
-
 // Everything that a player can do.
 pub type Move = pick(Seat) | put_back | undo | redo | start_again | hint | rescue
 

@@ -22,7 +22,7 @@ pub fn Progress.new() -> Progress { Progress {} }
 pub fn Progress.stars(self, id: ClassId) -> Stars { @best.get(id.code()) else 0 }
 
 // Whether this class has had help in any tab, since it was last finished.
-pub fn Progress.had_help(self, id: ClassId) -> Bool {
+fn Progress.had_help(self, id: ClassId) -> Bool {
   @attempts.get(id.code()) is some(attempt) and attempt.had_help
 }
 
@@ -36,6 +36,26 @@ pub fn Progress.resume(self, id: ClassId, lesson: Lesson) -> Game {
 
   attempt = @attempts.get(id.code()) else return Game(lesson)
   Game.resume(lesson, attempt.swaps, attempt.had_help)
+}
+
+// What to play instead of this game, if another tab has moved its class on. Saving a game that has
+// fallen behind would wipe out what was done there.
+pub fn Progress.newer_game(self, id: ClassId, game: Game) -> Game? {
+  // Play goes on from the saved swaps and help. Only a finished game may differ, until the class is
+  // begun again.
+  spec playing = result else game
+  claim if game.lab.is_solved() and not @attempts.has(id.code()) {
+    result is none
+  } else {
+    playing.lab == @resume(id, game.lesson).lab and playing.had_help == @had_help(id)
+  }
+
+  // A game that's up to date keeps its pick, its hint and what it could redo.
+  claim if result is some(newer) { newer.lab != game.lab or newer.had_help != game.had_help }
+
+  if game.lab.is_solved() and not @attempts.has(id.code()) { return none }
+  saved = @resume(id, game.lesson)
+  if saved.lab == game.lab and saved.had_help == game.had_help { none } else { saved }
 }
 
 // A finished attempt is forgotten, so that class starts afresh when it's next opened.

@@ -22,8 +22,6 @@ pub view Classroom(id: ClassId, period: Period) {
   var listener = shortcuts.Listener()
 
   fn play(move: Move) {
-    // Another tab may have this class open too.
-    if saved.progress.had_help(id) { @game.count_help() }
     before = @game
     @game.play(move)
     @shows_report = false
@@ -31,6 +29,16 @@ pub view Classroom(id: ClassId, period: Period) {
     if has_moved or @game.had_help != before.had_help { saved.record(id, @game) }
     if has_moved { show_move() }
     if saved.settings.has_sound and @game != before { sound.announce(@game) }
+  }
+
+  task follow_other_tabs {
+    restart on saved.progress
+
+    if saved.progress.newer_game(id, @game) is some(newer) {
+      @game = newer
+      @flying = none
+      @shows_report = false
+    }
   }
 
   action show_move() {
