@@ -1,4 +1,4 @@
-import test_tabs { css, open_tab }
+import test_tabs { css, open_tab, wait }
 import ../playing { pick, words }
 
 with test_tabs
@@ -38,6 +38,18 @@ test "Names answers the clues, and is remembered" {
   expect tab.texts(css(".name")) == ["Really BELL", "Really PAT", "✓ I'm TEN"]
   tab.click("Names")
   expect tab.texts(css(".name"))[0] == "Really B_LL"
+}
+
+test "Names says what it gives away to someone who comes to it by the keyboard" {
+  tab = open_tab("/")
+  tab.focus("Timetable")
+  tab.press("tab")
+  wait(1s)
+  expect tab.is_focused("Names")
+  expect tab.texts(css("[role=tooltip]")) == ["Show the answer to each name tag's clue"]
+
+  // A title shows only to a mouse.
+  expect tab.count(css("[title]")) == 0
 }
 
 test "the word list can be searched" {
