@@ -113,7 +113,7 @@ hand with no dictionary to check it against, and leaves out rare words on purpos
 | art/ | The portraits, the faces and the machine, in SVG |
 | views/ | The page. classroom.stet holds the game that's being played |
 
-It uses Stet's look, icons, dialog and shortcuts. It leaves out widgets/toasts, because the machine's
-screen reports everything and its messages have to stay; extra/sortable, because a swap moves vowels
-while the cards keep their places; and extra/undo, because its steps are private, so no claim could
-say what Undo brings back.
+It uses Stet's look, icons, dialog, shortcuts and tooltips. It leaves out widgets/toasts, because the
+machine's screen reports everything and its messages have to stay; extra/sortable, because a swap
+moves vowels while the cards keep their places; and extra/undo, because its steps are private, so no
+claim could say what Undo brings back.

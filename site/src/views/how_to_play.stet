@@ -42,7 +42,8 @@ pub view HowToPlay(on.close) {
     </ol>
     <p>
       "There's always a way home from the start. You get a star for finding one, a second for making "
-      "par, and a third for using no Hint or Rescue. Undo and Names are free."
+      "par, and a third for using no Hint or Rescue. Undo is free, and so is Names, which answers "
+      "the clues."
     </p>
     <shortcuts.Sheet class="wide-only" commands={keys.commands}/>
   </Notice>

@@ -1,4 +1,5 @@
 import icons { Drawing, Icon }
+import widgets/tooltips
 import ../rules/catalogue { ClassId }
 import ../saved
 import ./how_to_play { HowToPlay }
@@ -21,7 +22,7 @@ pub view TopBar(id: ClassId, title: Str) {
       <Tool
         label="Names"
         icon={icons.tag}
-        title="Show the answer to each name tag's clue"
+        data-tip="Show the answer to each name tag's clue"
         aria-pressed={saved.settings.shows_names}
         on.click={saved.toggle_names()}
       />
@@ -35,6 +36,7 @@ pub view TopBar(id: ClassId, title: Str) {
       <Tool label="Rules" icon={icons.circle_question_mark} on.click={@open = :help}/>
     </div>
   </header>
+  <tooltips.Tooltips/>
   match @open {
     some(:timetable) => <Timetable current={id} on.close={@open = none}/>
     some(:words) => <WordList on.close={@open = none}/>
