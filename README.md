@@ -60,6 +60,8 @@ These hold for every call that returns. It isn't proved that nothing panics, or 
 - Undo takes back the last swap, Redo brings back the one that was undone, Restart takes back all of
   them, and Rescue goes back to an earlier position or stays put. Only a second pick makes a new
   swap, and after that there's nothing to redo. A finished game stays finished until it's restarted.
+- No move picks a body that the player didn't, and a pick ends when it's cancelled or the position
+  changes.
 - After a Rescue there's a way home.
 - There are no stars until everyone is home. Then there are three, less one for going over par and
   one for help. A Hint counts as help, and so does a Rescue that goes back. No other move does, and

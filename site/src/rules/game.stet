@@ -112,6 +112,14 @@ pub fn Game.play(edit self, move: Move) {
     }
   }
 
+  // Nobody is swapped who wasn't chosen for it: only the player picks, and a pick ends when it's
+  // put back or the position changes.
+  claim if @picked is some(seat) {
+    (move == :pick(seat) or was.picked == seat)
+      and move != :put_back
+      and @lab.swaps == was.lab.swaps
+  }
+
   // A Rescue never leaves the player at a dead end.
   claim move != :rescue or @lab.has_way_home()
 
