@@ -15,6 +15,18 @@ hint costs a star. Progress is kept in the browser.
 
 It's written in Stet, whose pages are experimental. It has only been tried in Chromium.
 
+## Questions for the owner
+
+- **Should progress outlast a crash?** A browser that's killed can lose the last minute's swaps and
+  stars. Stet's `area: :unsent` would keep them, but what people have already saved would have to be
+  moved there, and an older page wouldn't see it.
+- **Should every unfinished surprise class be kept?** The oldest is forgotten past 40 attempts. With no
+  limit, each would take a few hundred bytes of the browser's 5 MB for good.
+- **Should the word list be able to grow?** Adding a word, such as HOED, can change what shared links
+  open, so a test forbids it. New classes would need new codes, with the old list kept for old links.
+- **Should help count against a second go?** Finishing wipes it out, so following the hints and then
+  repeating them earns three stars.
+
 ## The rules
 
 1. A swap exchanges two words' vowels in order, and leaves every consonant in place.
