@@ -15,17 +15,14 @@ hint costs a star. Progress is kept in the browser.
 
 It's written in Stet, whose pages are experimental. It has only been tried in Chromium.
 
-## Questions for the owner
+## Limits
 
-- **Should progress outlast a crash?** A browser that's killed can lose the last minute's swaps and
-  stars. Stet's `area: :unsent` would keep them, but what people have already saved would have to be
-  moved there, and an older page wouldn't see it.
-- **Should every unfinished surprise class be kept?** The oldest is forgotten past 40 attempts. With no
-  limit, each would take a few hundred bytes of the browser's 5 MB for good.
-- **Should the word list be able to grow?** Adding a word, such as HOED, can change what shared links
-  open, so a test forbids it. New classes would need new codes, with the old list kept for old links.
-- **Should help count against a second go?** Finishing wipes it out, so following the hints and then
-  repeating them earns three stars.
+- **A browser that's killed may lose its latest play,** up to a minute of it.
+- **Up to 40 unfinished attempts are kept,** besides those at the 20 kept classes.
+- **The word list stays as it is.** Adding a word can change what shared links open, so a test forbids it.
+- **Finishing wipes out help,** so following the hints and then repeating them earns three stars.
+- **The search looks at up to 50,000 positions** for each answer. A class that needs more is too tangled
+  to check. It counts positions and not seconds, so it's the same on every device.
 
 ## The rules
 
@@ -48,6 +45,24 @@ Where [the brief](SPEC.md) was silent, these were decided:
   lose their pick and their Redo. When one finishes the class, the others start afresh.
 - **Up to 40 unfinished attempts are kept.** Past that, the oldest at a surprise class is forgotten,
   along with its help. One on the timetable never is.
+
+### Classes of your own
+
+"Make a class", in the Timetable, takes 2 to 6 pupils, what each wakes as, 1 to 4 teachers, 1 to 3
+pairs of goggles but no more than the teachers, and a title of up to 30 characters.
+
+5. Every name is a listed word that has a clue. No two bodies have the same consonants in the same places.
+6. Each pupil wakes as another listed word with their own consonants. Between them, the pupils hold the
+   same vowels as before.
+7. Check gives the par, or says that there's no way home, or that the class is too tangled. Only a class
+   with a par can be played, kept or shared, and a link is checked again whenever it's opened.
+8. "Find teachers" fills in teachers and goggles that give a way home, or changes nothing.
+9. A link holds the whole class and its title, and opens exactly that class.
+10. My classes has room for 20, whose stars aren't among the 36. A class is its words in order, its
+    accident and its goggles, so keeping it again only updates its title. Keeping an edited class
+    replaces it, and unless only the title changed, its stars and attempt don't carry over.
+11. A kept class, its stars and its attempt are never lost to another class or another tab. An attempt
+    at any other made class is treated as a surprise one is.
 
 ## What's proved
 
