@@ -17,6 +17,10 @@ pub fn Pair.between(a: Seat, b: Seat) -> Pair? {
 
 pub fn Pair.has(self, seat: Seat) -> Bool { seat == @first or seat == @second }
 
+pub fn Pair.other_than(self, seat: Seat) -> Seat {
+  if seat == @first { @second } else { @first }
+}
+
 pub type Refusal =
   | both_pupils
   | already_swapped

@@ -26,6 +26,8 @@ type Search {
   own: List<Vowels>,
   // `fits[seat][vowels]` says whether those vowels make a word in that body.
   fits: List<List<Bool>>,
+  // `partners[seat][vowels]` has the bits of the seat's pairs in which they fit the other body.
+  partners: List<List<Int>>,
   // For each seat, the bits of all the pairs that it's in.
   pairs_of: List<Int>,
   // For a position that has been searched in vain, the fewest swaps that it might still need.
@@ -61,14 +63,16 @@ fn propose_route(lab: Lab) -> List<Pair>? {
 fn Search.new(lab: Lab, vowel_sets: [List<u8>]) -> Search {
   names = lab.roll.names()
   pairs = lab.pairs()
+  fits = names.map(name => vowel_sets.map(v => respell(name, v) is some(word) and is_listed(word)))
   Search {
     pairs,
     pupil_count: lab.roll.pupils.size,
     capacity: lab.roll.pupils.size + lab.roll.goggles,
     own: names.map(name => number_of(name, vowel_sets)),
-    fits: names.map(
-      name => vowel_sets.map(v => respell(name, v) is some(word) and is_listed(word))
-    ),
+    fits,
+    partners: List.filled_by(names.size, seat => List.filled_by(vowel_sets.size, vowels => {
+      bits(pairs.size, i => pairs[i].has(seat) and fits[pairs[i].other_than(seat)][vowels])
+    })),
     pairs_of: List.filled_by(names.size, seat => bits(pairs.size, i => pairs[i].has(seat))),
   }
 }
@@ -105,17 +109,33 @@ fn Search.explore(edit self, position: Position, limit: Int) -> Int {
   fewest
 }
 
-// A swap helps at most two bodies, and at most one pupil.
+// A body that isn't home has to pass on the vowels that it holds, and be handed its own. That takes
+// two swaps unless they both fit one partner. A swap has two bodies in it, and at most one pupil.
 fn Search.estimate(self, position: Position) -> Int {
-  var lost = 0, lost_pupils = 0
+  closed = position.spent | @pairs_without_goggles(position)
+  var turns = 0, pupils_turns = 0
   for seat, vowels in position.held {
     if vowels == @own[seat] { continue }
-    if (@pairs_of[seat] & ~position.spent) == 0 { return endless }
-    lost += 1
-    if seat < @pupil_count { lost_pupils += 1 }
+    takers = @partners[seat][vowels] & ~closed
+    givers = @partners[seat][@own[seat]] & ~closed
+    if takers == 0 or givers == 0 { return endless }
+    needed = if (takers & givers) == 0 { 2 } else { 1 }
+    turns += needed
+    if seat < @pupil_count { pupils_turns += needed }
   }
 
-  max(lost_pupils, lost.ceil_div(2))
+  max(pupils_turns, turns.ceil_div(2))
+}
+
+// Once the goggles have run out, these are the pairs of the teachers who got none.
+fn Search.pairs_without_goggles(self, position: Position) -> Int {
+  if position.admitted.count_ones() < @capacity { return 0 }
+  var mask = 0
+  for seat in @pupil_count..@own.size {
+    if (position.admitted & (1 << seat)) == 0 { mask |= @pairs_of[seat] }
+  }
+
+  mask
 }
 
 // The position after the pair at this index has swapped, if the machine would take them.

@@ -100,3 +100,10 @@ test "it agrees in the rest of any surprise class" (level: Level, seed: u32, mov
 
   _ = compare_everywhere(lab)
 }
+
+test "it sees at once that no teacher can carry a pupil's vowel" {
+  pupils: List<Word> = ["BAG", "BET", "PIT", "POP", "BULL", "MESS"]
+  roll = Roll.of(pupils, [1, 2, 3, 4, 5, 0], ["FAN", "PEN", "HEM", "FELL"], 3)
+    else panic("it's a fair accident")
+  expect shortest_way_home(Lab(roll)) is none
+}
