@@ -20,6 +20,8 @@ pub fn readout(game: Game, tip: Str) -> Text {
     :swapped(pair) => about_swap(lab, pair)
     :went_back(swaps) => "I've turned the clock back {swaps.with_noun("swap", "swaps")}."
     :no_way_home => "There's no way home from here."
+    :too_tangled =>
+      "It's too tangled for me to tell from here. Rescue goes back to a sure way home."
     else => if lab.swaps.is_empty() { tip } else { "Pick two to swap." }
   }
 }

@@ -14,6 +14,7 @@ pub type News =
   | went_back(swaps: Int)
   | hinted
   | no_way_home
+  | too_tangled
 
 pub data Entry { before: (Word, Word), after: (Word, Word) }
 
@@ -46,7 +47,7 @@ pub type Game {
     any route: List<Pair> { route.first() == pair and @lab.is_led_home_by(route) }
   }
   // The search's advice is never on show for free, and nothing but finishing wipes out the debt.
-  claim @had_help or (@hint is none and @news is not :hinted | :no_way_home)
+  claim @had_help or (@hint is none and @news is not :hinted | :no_way_home | :too_tangled)
   claim every method { @had_help or not old @had_help or old @lab.is_solved() }
 
 // The swaps that have been made, and then those that Redo would bring back.
@@ -223,11 +224,17 @@ fn Game.ask_for_hint(edit self) {
   if @lab.is_solved() { return }
   @had_help = true
   @picked = none
-  @hint = search.shortest_way_home(@lab)?.first()
+  route = search.shortest_way_home(@lab) catch _ {
+    @news = :too_tangled
+    return
+  }
+
+  @hint = route?.first()
   @news = if @hint is none { :no_way_home } else { :hinted }
 }
 
-// Goes back just far enough that there's a way home again. The start always has one.
+// Goes back just far enough that a way home can be found again. The start always has one. It works
+// forward from there, since a way home is quick to find, and a dead end can be slow to rule out.
 fn Game.rescue(edit self) {
   claim @lab.has_way_home()
 
@@ -236,8 +243,15 @@ fn Game.rescue(edit self) {
   prove if @lab.is_solved() { @lab.is_led_home_by([]) }
 
   if not @can_undo() { return }
-  var kept = @lab.swaps.size
-  while kept > 0 and search.shortest_way_home(@timeline[kept]) is none { kept -= 1 }
+  var kept: Size = 0, effort = search.Effort {}
+  while kept < @lab.swaps.size {
+    invariant kept <= @lab.swaps.size and @timeline[kept].has_way_home()
+
+    route = search.way_home_within(@timeline[kept + 1], edit effort) catch _ { break }
+    if route is none { break }
+    kept += 1
+  }
+
   if kept == @lab.swaps.size { return }
   @had_help = true
   @go_back(@lab.swaps.size - kept)

@@ -1,4 +1,4 @@
-import ./samples { bell_and_pat, pair, timetabled }
+import ./samples { bell_and_pat, pair, thicket, timetabled }
 import ./spelling { vowels_of }
 import ./survey { Survey }
 import ./term
@@ -250,4 +250,16 @@ fn swap_in_both(edit game: Game, edit model: Model, pair: Pair) {
 fn press_in_both(edit game: Game, edit model: Model, button: Move) {
   game.play(button)
   model.press(button)
+}
+
+test "where it's too tangled, Hint doesn't call it a dead end, and Rescue finds a way home" {
+  set_time_limit(120s)
+  var game = Game(Lesson.of(thicket()) else panic("it has a way home"))
+  game.pick_all([3, 9, 3, 6])
+  game.play(:hint)
+  expect game.news == :too_tangled and game.hint is none and game.had_help
+  game.play(:rescue)
+  expect game.lab.swaps == [pair(3, 9)]
+  game.play(:hint)
+  expect game.news == :hinted
 }

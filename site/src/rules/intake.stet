@@ -14,7 +14,7 @@ pub table Level | title: Str | pupils: Size | vowels: Size | least_par: Size {
 
 const staff_size = 4
 
-// With a third pair, ruling out a hopeless draft can hold up the page for several seconds.
+// With just two pairs, no draft that has a way home comes near being too tangled.
 const goggles = 2
 
 type Vowels = List<u8>
@@ -32,7 +32,8 @@ pub fn make_lesson(level: Level, seed: u32) -> Lesson? {
   var rng = random.stream(seed, Int(level))
   for _ in 0..most_drafts {
     roll = draft_roll(level, edit rng) else continue
-    lesson = Lesson.of(roll) else continue
+    found = Lesson.of(roll) catch _ { continue }
+    lesson = found else continue
     if lesson.par() >= level.least_par { return lesson }
   }
 

@@ -9,9 +9,10 @@ pub type Lesson { pub readonly finished: Lab }
   claim @finished.words == @finished.roll.names()
   claim Lab(@finished.roll).is_led_home_by(@finished.swaps)
 
-// It's none unless a way home is found, and the machine then takes every step of it.
+// It's none unless a way home is found, and the machine then takes every step of it. It may fail
+// TooTangled.
 pub fn Lesson.of(roll: Roll) -> Lesson? {
-  claim if result is some(lesson) { lesson.roll() == roll }
+  claim if succeeds and result is some(lesson) { lesson.roll() == roll }
 
   start = Lab(roll)
   Lesson { finished: try start.after(try search.shortest_way_home(start)) }

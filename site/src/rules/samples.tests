@@ -15,3 +15,10 @@ pub fn pair(a: Seat, b: Seat) -> Pair { Pair.between(a, b) else panic("a pair ta
 pub fn timetabled(number: Int) -> Lesson {
   term.period(number)?.lesson else panic("class {number} isn't offered")
 }
+
+// It has a way home. But if PEP swaps with PIT and then with BEG, that's too tangled to rule out.
+pub fn thicket() -> Roll {
+  pupils: List<Word> = ["BILL", "MOSS", "PECK", "POP", "TON", "BUT"]
+  Roll.of(pupils, [1, 0, 3, 2, 5, 4], ["BEG", "TACK", "PIN", "PIT"], 3)
+    else panic("it's a fair accident")
+}

@@ -7,6 +7,16 @@ import ./words { is_listed }
 // Stands for the number of swaps from a dead end.
 const endless = 1_000
 
+// One answer may take this many positions. It's a count and not a time, so that a class that one
+// device can check opens on every other. Lowering it would break links that people have shared.
+const most_positions = 150_000
+
+// The positions that are left for one answer, which may take several searches.
+pub data Effort { left: Size = most_positions }
+
+// The search gave up, so there may be a way home and there may not.
+pub data TooTangled {}
+
 // Each different set of vowels in the room has a number.
 type Vowels = Int
 
@@ -36,23 +46,30 @@ type Search {
   route: List<Pair> = [],
 }
 
-// It's none if there's no way home, and empty if everyone is home already.
+// It's none if there's no way home, and empty if everyone is home already. It may fail TooTangled.
 pub fn shortest_way_home(lab: Lab) -> List<Pair>? {
-  claim if result is some(route) { lab.is_led_home_by(route) }
+  claim if succeeds and result is some(route) { lab.is_led_home_by(route) }
 
-  route = try propose_route(lab)
+  var effort = Effort {}
+  way_home_within(lab, edit effort)
+}
+
+pub fn way_home_within(lab: Lab, edit effort: Effort) -> List<Pair>? {
+  claim if succeeds and result is some(route) { lab.is_led_home_by(route) }
+
+  route = try propose_route(lab, edit effort)
   if lab.after(route) is some(finished) and finished.is_solved() { return route }
   panic("the search's route doesn't lead home")
 }
 
-fn propose_route(lab: Lab) -> List<Pair>? {
+fn propose_route(lab: Lab, edit effort: Effort) -> List<Pair>? {
   vowel_sets = Set.of(lab.words.map(word => vowels_of(word))).keys()
   var search = Search(lab, vowel_sets)
   start = search.position_of(lab, vowel_sets)
 
   var limit = 0
   while limit < endless {
-    needed = search.explore(start, limit)
+    needed = search.explore(start, limit, edit effort)
     if needed <= limit { return search.route.reversed() }
     limit = needed
   }
@@ -87,16 +104,18 @@ fn Search.position_of(self, lab: Lab, vowel_sets: [List<u8>]) -> Position {
 
 // Returns how many swaps the position needs at least. If that's within the limit then it's exact,
 // and `route` has them.
-fn Search.explore(edit self, position: Position, limit: Int) -> Int {
+fn Search.explore(edit self, position: Position, limit: Int, edit effort: Effort) -> Int {
   if position.held == @own { return 0 }
   estimate = @estimate(position)
   if estimate > limit { return estimate }
   if @learned.get(position) is some(known) and known > limit { return known }
+  if effort.left == 0 { fail TooTangled {} }
+  effort.left -= 1
 
   var fewest = endless
   for index in 0..@pairs.size {
     next = @step(position, index) else continue
-    needed = 1 + @explore(next, limit - 1)
+    needed = 1 + @explore(next, limit - 1, edit effort)
     if needed <= limit {
       @route.push(@pairs[index])
       return needed

@@ -107,3 +107,32 @@ test "it sees at once that no teacher can carry a pupil's vowel" {
     else panic("it's a fair accident")
   expect shortest_way_home(Lab(roll)) is none
 }
+
+test "with too little effort it gives up, and never gives another answer" {
+  lab = Lab(bell_and_pat(["TIN", "BOG", "HUM"], each(1, 2)))
+  var plenty = Effort {}
+  answer = way_home_within(lab, edit plenty)
+  needed = most_positions - plenty.left
+  for allowed in 0..needed {
+    var effort = Effort { left: allowed }
+    expect way_home_within(lab, edit effort) fails TooTangled {}
+  }
+
+  var enough = Effort { left: needed }
+  expect needed > 0 and way_home_within(lab, edit enough) == answer
+}
+
+fn positions_for(lab: Lab) -> Int {
+  var effort = Effort {}
+  expect way_home_within(lab, edit effort) is not none
+  most_positions - effort.left
+}
+
+test "no timetabled or surprise class is anywhere near too tangled" (level: Level, seed: u32) {
+  set_time_limit(120s)
+  expect positions_for(surprise(level, seed)) < 5_000
+  expect positions_for(timetabled(1 + Int(seed) % term.class_count).start()) < 5_000
+}
+
+// README.md gives this limit, and shared links rely on it.
+expect most_positions == 150_000

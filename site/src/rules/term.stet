@@ -121,7 +121,8 @@ pub fn period(number: Int) -> Period? {
   plan = try plans.get(number - 1)
   roll =
     try Roll.of(split_words(plan.pupils), plan.donors, split_words(plan.teachers), plan.goggles)
-  Period { title: plan.title, tip: plan.tip, lesson: try Lesson.of(roll) }
+  lesson = Lesson.of(roll) catch _ { panic("no class on the timetable is too tangled") }
+  Period { title: plan.title, tip: plan.tip, lesson: try lesson }
 }
 
 fn split_words(text: Str) -> List<Word> {
