@@ -3,8 +3,8 @@ import ./spelling { Word, share_consonants, vowels_of }
 import ./words { is_listed }
 
 // The room has this many places, and the search relies on there being few pairs.
-const most_pupils = 6
-const most_teachers = 4
+pub const most_pupils = 6
+pub const most_teachers = 4
 
 // A body's place on the roll. The pupils come first, and then the teachers.
 pub type Seat = Size
@@ -62,6 +62,26 @@ pub fn Roll.of(names: [Word], donors: [Seat], teachers: [Word], goggles: Size) -
   proof permutation_map(donors, seats, seat => vowels_of(names[seat]))
   prove pupils.map(pupil => vowels_of(pupil.woke_as)) == donors.map(seat => vowels_of(names[seat]))
   prove pupils.map(pupil => vowels_of(pupil.name)) == seats.map(seat => vowels_of(names[seat]))
+  Roll { pupils, teachers, goggles }
+}
+
+// The roll for an accident that has already happened. It's none if no accident could do that.
+pub fn Roll.woken(pupils: [Pupil], teachers: [Word], goggles: Size) -> Roll? {
+  claim if result is some(roll) {
+    roll.pupils == pupils and roll.teachers == teachers and roll.goggles == goggles
+  }
+
+  if not (2 <= pupils.size <= most_pupils) or teachers.size > most_teachers { return none }
+  if not teachers.all(is_listed) { return none }
+  for pupil in pupils {
+    if not is_listed(pupil.name) or not is_listed(pupil.woke_as) { return none }
+    if vowels_of(pupil.woke_as) == vowels_of(pupil.name) { return none }
+    if spelling.respell(pupil.name, vowels_of(pupil.woke_as)) != pupil.woke_as { return none }
+  }
+
+  held = pupils.map(pupil => vowels_of(pupil.woke_as))
+  own = pupils.map(pupil => vowels_of(pupil.name))
+  if held.sorted() != own.sorted() { return none }
   Roll { pupils, teachers, goggles }
 }
 

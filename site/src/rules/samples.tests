@@ -1,4 +1,5 @@
 // Small classes for the tests of the rules.
+import ./design { Design, Sleeper }
 import ./lab { Pair }
 import ./lesson { Lesson }
 import ./roll { Roll, Seat }
@@ -22,3 +23,15 @@ pub fn thicket() -> Roll {
   Roll.of(pupils, [1, 0, 3, 2, 5, 4], ["BEG", "TACK", "PIN", "PIT"], 3)
     else panic("it's a fair accident")
 }
+
+// Each list is of words with spaces between, in which "-" stands for a blank.
+pub fn designed(names: Str, woke_as: Str, teachers: Str, goggles: Size) -> Design {
+  (before, after) = (split(names), split(woke_as))
+  Design {
+    pupils: List.filled_by(before.size, seat => Sleeper { name: before[seat], woke_as: after[seat] }),
+    teachers: split(teachers),
+    goggles,
+  }
+}
+
+fn split(text: Str) -> List<Text> { text.words().list().map(word => word.replace("-", "")) }

@@ -1,0 +1,62 @@
+// A home-made class as its maker gave it, and the rules that it has to keep. One comes from the
+// form, from a link or from storage, so it may hold anything until `Design.roll` has taken it.
+import ./roll { Pupil, Roll }
+import ./spelling { Word, frame_of, share_consonants, vowels_of }
+import ./words { clue_of, is_listed }
+
+pub const least_pupils = 2
+pub const most_goggles = 3
+
+pub data Sleeper { name: Text = "", woke_as: Text = "" }
+
+// Two classes are the same class just when their designs are equal.
+pub data Design { pupils: List<Sleeper>, teachers: List<Text>, goggles: Size }
+
+pub fn Design.names(self) -> List<Text> { @pupils.map(pupil => pupil.name) + @teachers }
+
+// The whole rule for who may be in a home-made class.
+pub spec fn Design.is_fair(self) -> Bool {
+  2 <= @pupils.size <= 6
+    and 1 <= @teachers.size <= 4
+    and 1 <= @goggles <= 3
+    and @goggles <= @teachers.size
+    and (every name in @names() { is_listed(name) and clue_of(name) is not none })
+    and @names().all_distinct(name => frame_of(name))
+    and (every pupil in @pupils {
+      is_listed(pupil.woke_as)
+        and pupil.woke_as != pupil.name
+        and share_consonants(pupil.name, pupil.woke_as)
+    })
+    and is_permutation(
+      @pupils.map(pupil => vowels_of(pupil.woke_as)),
+      @pupils.map(pupil => vowels_of(pupil.name)),
+    )
+}
+
+pub spec fn Design.describes(self, roll: Roll) -> Bool {
+  roll.pupils.size == @pupils.size
+    and roll.teachers.size == @teachers.size
+    and roll.goggles == @goggles
+    and (every seat, pupil in roll.pupils {
+      pupil.name == @pupils[seat].name and pupil.woke_as == @pupils[seat].woke_as
+    })
+    and every at, teacher in roll.teachers { teacher == @teachers[at] }
+}
+
+// It's none if the design breaks any rule. mistakes.stet says which.
+pub fn Design.roll(self) -> Roll? {
+  claim if result is some(roll) { @is_fair() and @describes(roll) }
+
+  if not (1 <= @goggles <= min(@teachers.size, most_goggles)) { return none }
+  if not @names().all(name => clue_of(name) is not none) { return none }
+  frames = @names().map(name => frame_of(name))
+  if any seat in 0..frames.size { frames[..seat].has(frames[seat]) } { return none }
+
+  var pupils = List<Pupil>(), teachers = List<Word>()
+  for pupil in @pupils {
+    pupils.push(Pupil { name: try Word.of(pupil.name), woke_as: try Word.of(pupil.woke_as) })
+  }
+
+  for teacher in @teachers { teachers.push(try Word.of(teacher)) }
+  Roll.woken(pupils, teachers, @goggles)
+}
