@@ -1,6 +1,7 @@
+import random
 import ./intake { Level }
 import ./roll { Roll }
-import ./samples { bell_and_pat, pair, timetabled }
+import ./samples { bell_and_pat, pair, random_design, timetabled }
 import ./spelling { Word }
 import ./survey { Survey }
 import ./term
@@ -99,6 +100,38 @@ test "it agrees in the rest of any surprise class" (level: Level, seed: u32, mov
   }
 
   _ = compare_everywhere(lab)
+}
+
+test "it agrees in every position of a small home-made class, with a way home or without" (
+  seed: u32,
+) {
+  set_time_limit(120s)
+  var rng = random.new(seed)
+  design = random_design(edit rng, most_pupils: 3, most_teachers: 3)
+  _ = compare_everywhere(Lab(design.roll() else panic("it's fair")))
+}
+
+test "it agrees in the rest of a home-made class of any size" (seed: u32) {
+  set_time_limit(120s)
+  var rng = random.new(seed)
+  roll = random_design(edit rng).roll() else panic("it's fair")
+  var lab = Lab(roll)
+
+  // The walk keeps to where there's a way home while it can, since most other positions are plainly
+  // lost. It ends when few enough pairs are left to try every order.
+  while lab.pairs().count(pair => not lab.swaps.has(pair) and lab.has_goggles_for(pair)) > 10 {
+    choices = lab.pairs().filter_map(pair => lab.after([pair]))
+    next = rng.choice(choices) else break
+    lab = choices.first_where(choice => has_quick_way(choice)) else next
+  }
+
+  _ = compare_everywhere(lab)
+}
+
+fn has_quick_way(lab: Lab) -> Bool {
+  var effort = Effort { left: 200 }
+  route = way_home_within(lab, edit effort) catch _ { return false }
+  route is some(steps) and steps.size > 1
 }
 
 test "it sees at once that no teacher can carry a pupil's vowel" {

@@ -52,10 +52,5 @@ pub fn exchange(a: Word, b: Word) -> (Word, Word)? {
 
 // The part of a word that stays with its body, such as B_LL.
 pub fn frame_of(word: Str) -> Text {
-  var frame = ""
-  for letter in word.bytes {
-    frame.push(if is_vowel(letter) { '_' } else { letter })
-  }
-
-  frame
+  word.bytes.map(letter => if is_vowel(letter) { '_' } else { letter }).utf8_lossy()
 }

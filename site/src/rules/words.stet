@@ -14,6 +14,9 @@ const clues: Map<Word, Text> = read_clues(source)
 // The words that one body can be, such as BALL, BELL and BULL.
 pub const families: Map<Text, List<Word>> = group_by_frame(clues.keys())
 
+// The words that can be somebody's name, in alphabetical order.
+pub const names: List<Word> = clues.keys().filter(word => clue_of(word) is not none).sorted()
+
 pub fn is_listed(word: Str) -> Bool { clues.has(word) }
 
 pub fn clue_of(word: Str) -> Text? {
