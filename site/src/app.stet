@@ -1,5 +1,6 @@
 import router
 import site
+import widgets/toasts
 import ./rules/catalogue { ClassId }
 import ./saved
 import ./views/classroom { Classroom }
@@ -19,12 +20,14 @@ view Page() {
   } else {
     <NoSuchClass/>
   }
+  <toasts.ToastList/>
 }
 
 view NoSuchClass() {
   <title>"Back in the Wrong Body"</title>
   <main class="empty">
     <h2>"There's no such class."</h2>
+    <p>"The link is damaged, or its class isn't one that can be played."</p>
     <a class="button primary" href="?">"Back to the science room"</a>
   </main>
 }

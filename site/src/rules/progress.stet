@@ -10,31 +10,31 @@ pub type Stars = Int where 0 <= it <= 3
 data Attempt { swaps: List<Pair>, had_help: Bool }
 Attempt is Json
 
-// Both maps are keyed by the class's code.
+// Both maps are keyed by the class's key.
 pub type Progress { best: Map<Text, Stars> = Map(), attempts: Map<Text, Attempt> = Map() }
 pub Progress is Json
 
-// Surprise classes never run out, so the oldest attempt at one is dropped to stay within this.
+// Surprise and home-made classes never run out, so the oldest attempt at one is dropped to stay within this.
 const most_attempts = 40
 
 pub fn Progress.new() -> Progress { Progress {} }
 
-pub fn Progress.stars(self, id: ClassId) -> Stars { @best.get(id.code()) else 0 }
+pub fn Progress.stars(self, id: ClassId) -> Stars { @best.get(id.key()) else 0 }
 
 // Whether this class has had help in any tab, since it was last finished.
 fn Progress.had_help(self, id: ClassId) -> Bool {
-  @attempts.get(id.code()) is some(attempt) and attempt.had_help
+  @attempts.get(id.key()) is some(attempt) and attempt.had_help
 }
 
 spec fn Progress.saved_swaps(self, id: ClassId) -> [Pair] {
-  if @attempts.get(id.code()) is some(attempt) { attempt.swaps } else { [] }
+  if @attempts.get(id.key()) is some(attempt) { attempt.swaps } else { [] }
 }
 
 pub fn Progress.resume(self, id: ClassId, lesson: Lesson) -> Game {
   claim identical(result.lesson, lesson) and result.had_help == @had_help(id)
   claim identical(result.lab, lesson.start().replayed(@saved_swaps(id)) else lesson.start())
 
-  attempt = @attempts.get(id.code()) else return Game(lesson)
+  attempt = @attempts.get(id.key()) else return Game(lesson)
   Game.resume(lesson, attempt.swaps, attempt.had_help)
 }
 
@@ -44,7 +44,7 @@ pub fn Progress.newer_game(self, id: ClassId, game: Game) -> Game? {
   // Play goes on from the saved swaps and help. Only a finished game may differ, until the class is
   // begun again.
   spec playing = result else game
-  claim if game.lab.is_solved() and not @attempts.has(id.code()) {
+  claim if game.lab.is_solved() and not @attempts.has(id.key()) {
     result is none
   } else {
     playing.lab == @resume(id, game.lesson).lab and playing.had_help == @had_help(id)
@@ -53,7 +53,7 @@ pub fn Progress.newer_game(self, id: ClassId, game: Game) -> Game? {
   // A game that's up to date keeps its pick, its hint and what it could redo.
   claim if result is some(newer) { newer.lab != game.lab or newer.had_help != game.had_help }
 
-  if game.lab.is_solved() and not @attempts.has(id.code()) { return none }
+  if game.lab.is_solved() and not @attempts.has(id.key()) { return none }
   saved = @resume(id, game.lesson)
   if saved.lab == game.lab and saved.had_help == game.had_help { none } else { saved }
 }
@@ -66,11 +66,11 @@ pub fn Progress.record(edit self, id: ClassId, game: Game) {
   // The only stars that are ever added are the ones that this game earned, on the timetable.
   claim @stars(id)
     == if id is :timetabled(_) { max(old @stars(id), game.stars()) } else { old @stars(id) }
-  claim every other, stars in @best { other == id.code() or (old @best).get(other) == stars }
+  claim every other, stars in @best { other == id.key() or (old @best).get(other) == stars }
 
   // Coming back to an unfinished class finds it just as it was left.
   claim if game.lab.is_solved() {
-    not @attempts.has(id.code())
+    not @attempts.has(id.key())
   } else {
     identical(@resume(id, game.lesson).lab, game.lab)
       and @had_help(id) == (game.had_help or old @had_help(id))
@@ -79,16 +79,16 @@ pub fn Progress.record(edit self, id: ClassId, game: Game) {
   // No other attempt is touched until there are too many. Even then it's just one, and never at a
   // class on the timetable.
   claim every other, attempt in old @attempts {
-    other == id.code()
+    other == id.key()
       or @attempts.get(other) == attempt
       or ((old @attempts).size >= most_attempts
         and ClassId.parse(other) is not some(:timetabled(_))
         and every third, _ in old @attempts {
-          third == id.code() or third == other or @attempts.has(third)
+          third == id.key() or third == other or @attempts.has(third)
         })
   }
 
-  code = id.code()
+  code = id.key()
   had_help = game.had_help or @had_help(id)
   @attempts.retain((other, _) => other != code)
   if not game.lab.is_solved() {

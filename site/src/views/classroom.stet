@@ -1,6 +1,6 @@
 // One class being played.
 import widgets/shortcuts
-import ../going { open_class_after }
+import ../going
 import ../keys
 import ../rules/catalogue { ClassId }
 import ../rules/game { Move }
@@ -13,12 +13,13 @@ import ./flight { Flight, flight_time }
 import ./machine { Machine }
 import ./report { Report }
 import ./tape { Tape }
-import ./top_bar { TopBar }
+import ./top_bar { Sheet, TopBar }
 
 pub view Classroom(id: ClassId, period: Period) {
   var game = saved.progress.resume(id, period.lesson)
   var flying: Pair? = none
   var shows_report = false
+  var sheet: Sheet? = none
   var listener = shortcuts.Listener()
 
   fn play(move: Move) {
@@ -29,6 +30,12 @@ pub view Classroom(id: ClassId, period: Period) {
     if has_moved or @game.had_help != before.had_help { saved.record(id, @game) }
     if has_moved { show_move() }
     if saved.settings.has_sound and @game != before { sound.announce(@game) }
+  }
+
+  fn go_on() {
+    if going.class_after(id) is some(next) { return going.open(next) }
+    @shows_report = false
+    @sheet = :timetable
   }
 
   task follow_other_tabs {
@@ -54,7 +61,8 @@ pub view Classroom(id: ClassId, period: Period) {
     run while @game.lab.is_solved()
 
     await sleep(1500ms)
-    @shows_report = true
+    has_gone_on = id is :made(_) and @sheet == :timetable
+    @shows_report = not has_gone_on
   }
 
   <title>"{period.title} · Back in the Wrong Body"</title>
@@ -62,7 +70,7 @@ pub view Classroom(id: ClassId, period: Period) {
     class="school light"
     on.keydown={if @listener.press(event, keys.commands) is some(move) { play(move) }}
   >
-    <TopBar id={id} title={period.title}/>
+    <TopBar id={id} title={period.title} open={edit @sheet}/>
     <main class="classroom">
       <Board game={@game} flying={@flying} on.pick={play(:pick(value))}/>
       <div class="bench">
@@ -70,7 +78,7 @@ pub view Classroom(id: ClassId, period: Period) {
           game={@game}
           tip={period.tip}
           on.move={play(value)}
-          on.next={open_class_after(id)}
+          on.next={go_on()}
         />
         <Tape game={@game}/>
       </div>
@@ -82,7 +90,7 @@ pub view Classroom(id: ClassId, period: Period) {
   if @shows_report {
     <Report
       game={@game}
-      on.next={open_class_after(id)}
+      on.next={go_on()}
       on.again={play(:start_again)}
       on.close={@shows_report = false}
     />

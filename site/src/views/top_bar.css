@@ -18,7 +18,10 @@ h2 {
   flex: 1;
   margin: 0;
   font: italic 1.15rem var(--font-heading);
-  white-space: nowrap;
+  /* A home-made class's title is shown as it was typed. */
+  min-width: min(12rem, 100%);
+  overflow-wrap: anywhere;
+  white-space: pre-wrap;
 }
 
 .tools {

@@ -2,22 +2,24 @@ import icons { Drawing, Icon }
 import widgets/tooltips
 import ../rules/catalogue { ClassId }
 import ../saved
+import ../sharing
 import ./how_to_play { HowToPlay }
 import ./letters { Letters }
 import ./timetable { Timetable }
 import ./word_list { WordList }
 
-type Sheet = timetable | words | help
+pub type Sheet = timetable | words | help
 
-pub view TopBar(id: ClassId, title: Str) {
-  var open: Sheet? = none
-
+pub view TopBar(id: ClassId, title: Str, edit open: Sheet?) {
   <header class="bar">
     <h1 aria-label="Back in the Wrong Body"><Letters text="BACK IN THE WRONG BODY"/></h1>
-    <h2>
+    <h2 dir="auto">
       if id is :timetabled(number) { "{number}. {title}" } else { "{title}" }
     </h2>
     <div class="tools">
+      if id is :made(class) {
+        <Tool label="Copy link" icon={icons.link} on.click={sharing.copy_link(class)}/>
+      }
       <Tool label="Timetable" icon={icons.calendar_days} on.click={@open = :timetable}/>
       <Tool
         label="Names"
