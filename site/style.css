@@ -16,4 +16,5 @@
   --ink: #2b2320;
   --spark: #7ff3ff;
   --gold: #ffc933;
+  --wrong: #a3231b;
 }

@@ -4,6 +4,7 @@ import widgets/toasts
 import ./rules/catalogue { ClassId }
 import ./saved
 import ./views/classroom { Classroom }
+import ./views/maker { Maker }
 
 const config = site.Config { base: "./" }
 
@@ -15,7 +16,9 @@ view Page() {
   live id = if router.query("class") is some(code) { ClassId.parse(code) } else { @usual_class }
   live period = @id?.period()
 
-  if @id is some(id) and @period is some(period) {
+  if router.query("make") is not none {
+    <Maker/>
+  } else if @id is some(id) and @period is some(period) {
     <Classroom key={id.code()} id={id} period={period}/>
   } else {
     <NoSuchClass/>

@@ -1,5 +1,5 @@
 // Steps and questions that the page tests share.
-import test_tabs { BrowserTab, css }
+import test_tabs { BrowserTab, css, wait }
 import ./rules/catalogue { ClassId }
 import ./rules/design { Design }
 import ./rules/home_made { HomeMade }
@@ -25,4 +25,39 @@ pub fn copied_link(tab: BrowserTab) -> Text {
   link = tab.copied() else panic("nothing was copied")
   expect link.starts_with("http")
   "/?{link.cut('?').1 else panic("it has no query")}"
+}
+
+pub fn open_maker(tab: BrowserTab) {
+  tab.click("Timetable")
+  tab.click("Make a class")
+}
+
+// Fills in the maker, adding any rows that it needs.
+pub fn fill(tab: BrowserTab, names: Str, woke_as: Str, teachers: Str, goggles: Int = 1) {
+  wakings = woke_as.words().list()
+  for at, name in names.words().list() {
+    if tab.count(css(".pupil")) <= at { tab.click("Add a pupil") }
+    enter(tab, "Pupil {at + 1}", name)
+    enter(tab, "Pupil {at + 1} wakes as", wakings[at])
+  }
+
+  for at, name in teachers.words().list() {
+    if tab.count(css(".teacher")) <= at { tab.click("Add a teacher") }
+    enter(tab, "Teacher {at + 1}", name)
+  }
+
+  tab.type("Pairs of goggles", "{goggles}")
+}
+
+// The suggestions are put away, since they cover what's below.
+pub fn enter(tab: BrowserTab, field: Str, word: Str) {
+  tab.type(field, word)
+  tab.press("escape")
+}
+
+// Presses a button in the maker, and gives what it then says.
+pub fn ask(tab: BrowserTab, button: Str = "Check") -> Text {
+  tab.click(button)
+  wait(1s)
+  tab.texts(css(".verdict")).join(" ")
 }

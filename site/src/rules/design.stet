@@ -1,6 +1,7 @@
 // A home-made class as its maker gave it, and the rules that it has to keep. One comes from the
 // form, from a link or from storage, so it may hold anything until `Design.roll` has taken it.
 import bytes { Bytes }
+import unicode
 import ./roll { Pupil, Roll }
 import ./spelling { Word, frame_of, share_consonants, vowels_of }
 import ./words { clue_of, is_listed }
@@ -16,6 +17,17 @@ pub data Design { pupils: List<Sleeper>, teachers: List<Text>, goggles: Size }
 pub Design is Bytes
 
 pub fn Design.names(self) -> List<Text> { @pupils.map(pupil => pupil.name) + @teachers }
+
+// A word may be typed in either case, and a phone's keyboard may put a space after it.
+pub fn tidy(typed: Str) -> Text { unicode.trim(typed).upper_ascii() }
+
+pub fn Design.tidied(self) -> Design {
+  Design {
+    pupils: @pupils.map(pupil => Sleeper { name: tidy(pupil.name), woke_as: tidy(pupil.woke_as) }),
+    teachers: @teachers.map(teacher => tidy(teacher)),
+    goggles: @goggles,
+  }
+}
 
 // The whole rule for who may be in a home-made class.
 pub spec fn Design.is_fair(self) -> Bool {

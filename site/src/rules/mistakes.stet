@@ -58,9 +58,20 @@ fn unmatched(vowels: [List<u8>], others: [List<u8>]) -> List<Seat> {
   seats
 }
 
-// The words that could be a name and begin like this, in alphabetical order.
-pub fn names_starting(start: Str) -> List<Word> {
-  words.names.filter(name => name.starts_with(start))
+// The names that begin with what has been typed for this seat, and whose consonants are free.
+pub fn names_to_offer(design: Design, seat: Seat) -> List<Word> {
+  var others = design.names()
+  start = others.remove(seat)
+  if start.is_empty() { return [] }
+  taken = others.map(name => frame_of(name))
+  words.names.filter(name => name.starts_with(start) and not taken.has(frame_of(name)))
+}
+
+// They're all offered unless one has been begun, so that a choice is easy to change.
+pub fn wakings_to_offer(pupil: Sleeper) -> List<Word> {
+  wakings = wakings_of(pupil.name)
+  begun = wakings.filter(word => word != pupil.woke_as and word.starts_with(pupil.woke_as))
+  if begun.is_empty() { wakings } else { begun }
 }
 
 // The other listed words that have this name's consonants.

@@ -62,5 +62,13 @@ test "a design is refused just when a mistake is shown" (seed: u32) {
   }
 }
 
-expect names_starting("BOL").is_empty() and names_starting("CO")[..3] == ["COAL", "COB", "COIL"]
+test "a name is suggested if it has a clue, and nobody else has its consonants" {
+  design = designed("BELL BU", "- -", "BOL -", 1)
+  expect names_to_offer(design, 0) == ["BELL"]
+  expect names_to_offer(design, 1)[..5] == ["BUBBLE", "BUD", "BUG", "BULLET", "BUN"]
+  expect names_to_offer(design, 2).is_empty() and names_to_offer(design, 3).is_empty()
+}
+
+expect wakings_to_offer(Sleeper { name: "CAT", woke_as: "CU" }) == ["CUT"]
+expect wakings_to_offer(Sleeper { name: "CAT", woke_as: "DOG" }) == ["COT", "CUT"]
 expect wakings_of("BELL") == ["BALL", "BILL", "BOLL", "BULL"] and wakings_of("BYLL").is_empty()

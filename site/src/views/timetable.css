@@ -1,3 +1,10 @@
+.lead {
+  display: flex;
+  align-items: center;
+  justify-content: space-between;
+  gap: 0.7rem;
+}
+
 .total {
   margin: 0;
 }

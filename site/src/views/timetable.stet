@@ -1,17 +1,30 @@
 // The dialog for choosing a class.
+import icons { Icon }
 import ../art/class_photo { ClassPhoto }
 import ../going { open_surprise }
+import ../making
 import ../rules/catalogue { ClassId }
 import ../rules/intake { Level }
 import ../saved
 import ./notice { Notice }
 import ./stars { StarRow }
 
-pub view Timetable(current: ClassId, on.close) {
+pub view Timetable(current: ClassId?, on.close) {
   live classes = ClassId.timetable()
 
   <Notice title="Timetable" on.close={on.close()}>
-    <p class="total">"{saved.progress.total_stars()} of {@classes.size * 3} stars"</p>
+    <div class="lead">
+      <p class="total">"{saved.progress.total_stars()} of {@classes.size * 3} stars"</p>
+      <button
+        class="primary"
+        on.click={
+          making.open_maker()
+          on.close()
+        }
+      >
+        <Icon name={icons.plus}/>"Make a class"
+      </button>
+    </div>
     <ol class="classes">
       for id in @classes key id.code() {
         <li><ClassLink id={id} is_current={current == id} on.follow={on.close()}/></li>

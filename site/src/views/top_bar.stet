@@ -10,14 +10,14 @@ import ./word_list { WordList }
 
 pub type Sheet = timetable | words | help
 
-pub view TopBar(id: ClassId, title: Str, edit open: Sheet?) {
+pub view TopBar(id: ClassId?, title: Str, edit open: Sheet?) {
   <header class="bar">
     <h1 aria-label="Back in the Wrong Body"><Letters text="BACK IN THE WRONG BODY"/></h1>
     <h2 dir="auto">
-      if id is :timetabled(number) { "{number}. {title}" } else { "{title}" }
+      if id is some(:timetabled(number)) { "{number}. {title}" } else { "{title}" }
     </h2>
     <div class="tools">
-      if id is :made(class) {
+      if id is some(:made(class)) {
         <Tool label="Copy link" icon={icons.link} on.click={sharing.copy_link(class)}/>
       }
       <Tool label="Timetable" icon={icons.calendar_days} on.click={@open = :timetable}/>
