@@ -37,6 +37,12 @@ pub fn in_waking(design: Design, seat: Seat) -> Mistake? {
   :other_vowels(own[lost].utf8_lossy(), held[seat].utf8_lossy())
 }
 
+pub fn any_in_pupils(design: Design) -> Bool {
+  any seat in 0..design.pupils.size {
+    in_name(design, seat) is not none or in_waking(design, seat) is not none
+  }
+}
+
 fn in_sleeper(pupil: Sleeper) -> Mistake? {
   if pupil.woke_as.is_empty() { return :blank }
   if pupil.woke_as == pupil.name { return :unchanged }

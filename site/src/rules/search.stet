@@ -9,7 +9,7 @@ const endless = 1_000
 
 // One answer may take this many positions. It's a count and not a time, so that a class that one
 // device can check opens on every other. Lowering it would break links that people have shared.
-const most_positions = 150_000
+pub const most_positions = 150_000
 
 // The positions that are left for one answer, which may take several searches.
 pub data Effort { left: Size = most_positions }
@@ -175,7 +175,7 @@ fn number_of(word: Str, vowel_sets: [List<u8>]) -> Vowels {
   vowel_sets.find(vowels_of(word)) else panic("a swap never loses anyone's vowels")
 }
 
-fn bits(count: Int, is_set: fn(Size) -> Bool) -> Int {
+pub fn bits(count: Int, is_set: fn(Size) -> Bool) -> Int {
   var mask = 0
   for i in 0..count {
     if is_set(i) { mask |= 1 << i }

@@ -6,6 +6,7 @@ import ../rules/design { Design, Sleeper, least_pupils, most_goggles }
 import ../rules/home_made { HomeMade, Verdict, longest_title }
 import ../rules/mistakes
 import ../rules/roll { Seat, most_pupils, most_teachers }
+import ../rules/staffing
 import ../sharing
 import ./top_bar { Sheet, TopBar }
 import ./word_field { WordField }
@@ -28,15 +29,48 @@ pub view Maker() {
 
   live is_playable = @verdict is some(:playable(_))
 
+  // These are the pupils that no teachers were found for.
+  var unstaffed: List<Sleeper>? = none
+
   action check() {
     restart if running
 
     @is_final = true
     @checked = none
+    @unstaffed = none
     await let_it_show()
     design = copy making.class.design
     @checked = (design, HomeMade { design }.check())
     if @verdict == :unfair { await go_to_mistake() }
+  }
+
+  action find_teachers() {
+    skip if running
+
+    if mistakes.any_in_pupils(making.class.design) { return check() }
+    await let_it_show()
+    pupils = copy making.class.design.pupils
+    found = staffing.find_teachers(pupils) else {
+      @unstaffed = pupils
+      return
+    }
+
+    making.change(it => {
+      it.design.teachers = found.teachers
+      it.design.goggles = found.goggles
+    })
+
+    check()
+  }
+
+  live message: Text = if find_teachers.running {
+    "Looking for teachers…"
+  } else if check.running and @verdict is none {
+    "Checking…"
+  } else if @unstaffed == some(making.class.design.pupils) {
+    "I found no teachers for these pupils, and have changed nothing."
+  } else {
+    announce(@verdict)
   }
 
   <title>"Make a class · Back in the Wrong Body"</title>
@@ -46,9 +80,9 @@ pub view Maker() {
       <form on.submit={check()}>
         <TitleField/>
         <Pupils is_final={edit @is_final}/>
-        <Teachers is_final={edit @is_final}/>
+        <Teachers is_final={edit @is_final} on.find={find_teachers()}/>
         <p class="verdict" class.alarm={@verdict is not none and not @is_playable} role="status">
-          if check.running and @verdict is none { "Checking…" } else { {announce(@verdict)} }
+          {@message}
         </p>
         <div class="actions">
           <button class.primary={not @is_playable}><Icon name={icons.search_check}/>"Check"</button>
@@ -174,7 +208,7 @@ view Pupils(edit is_final: Bool) {
   </fieldset>
 }
 
-view Teachers(edit is_final: Bool) {
+view Teachers(edit is_final: Bool, on.find) {
   live design = making.class.design
   live has_spare_goggles = @design.goggles > @design.teachers.size
 
@@ -214,6 +248,9 @@ view Teachers(edit is_final: Bool) {
         }
       >
         <Icon name={icons.plus}/>"Add a teacher"
+      </button>
+      <button type="button" on.click={on.find()}>
+        <Icon name={icons.wand_sparkles}/>"Find teachers"
       </button>
     </div>
     <label class="goggles">

@@ -1,5 +1,5 @@
 import test_tabs { BrowserTab, css, open_tab, wait }
-import ../playing { ask, copied_link, counters, enter, fill, open_maker, words }
+import ../playing { ask, copied_link, counters, enter, fill, open_maker, pick, screen, words }
 
 with test_tabs
 
@@ -106,6 +106,34 @@ test "the largest class gets an answer, and rows can be taken out of it" {
   expect tab.value("Teacher 1") == "MEET" and tab.is_focused("Add a teacher")
   tab.click("Clear the form")
   expect tab.count(css(".pupil")) == 2 and tab.value("Pupil 1") == "" and marked(tab).is_empty()
+}
+
+test "Find teachers leaves the pupils alone, and gives a class that can be finished at par" {
+  tab = open_tab("/?make")
+  fill(tab, "boat mean", "beat moan", "SOUP")
+  expect ask(tab) == "There's no way home for this class."
+  expect ask(tab, "Find teachers") == "There's a way home. Par is 2."
+  expect tab.value("Pupil 1") == "boat" and tab.value("Pupil 2 wakes as") == "moan"
+  teacher = tab.value("Teacher 1")
+  tab.click("Play")
+  expect words(tab) == "BEAT MOAN {teacher}"
+  for _ in 0..2 {
+    tab.click("Hint")
+    pick(tab, tab.texts(css(".is-hinted .word")).join(" "))
+  }
+
+  expect screen(tab) == "Everyone is back in the right body!"
+}
+
+test "Find teachers changes nothing if it finds none, or if the pupils need putting right" {
+  tab = open_tab("/?make")
+  fill(tab, "MODEL DEAR", "MEDAL DOER", "SOUP BAG", goggles: 2)
+  expect ask(tab, "Find teachers")
+    == "I found no teachers for these pupils, and have changed nothing."
+  enter(tab, "Pupil 2", "ZEBRA")
+  expect ask(tab, "Find teachers") == "Put right what's marked, and check again."
+  expect ["Teacher 1", "Teacher 2", "Pairs of goggles"].map(field => tab.value(field))
+    == ["SOUP", "BAG", "2"]
 }
 
 test "the suggestions go once a word is complete, and come back at a click" {
