@@ -1,3 +1,4 @@
+import ./attempts { had_help, resume }
 import ./samples { timetabled }
 
 const first = ClassId.timetabled(1)
@@ -17,15 +18,15 @@ test "the best result is kept, and a finished class starts afresh" {
   progress.record(first, played([0, 2, 1, 2]))
   progress.record(first, played([0, 2, 1, 2], takes_hint: true))
   expect progress.total_stars() == 3 and progress.next_class() == ClassId.timetabled(2)
-  expect progress.resume(first, timetabled(1)) == played([])
+  expect resume(progress.attempt_at(first), timetabled(1)) == played([])
 }
 
 test "an attempt from a tab that missed a hint doesn't wipe it out" {
   var progress = Progress()
   progress.record(first, played([], takes_hint: true))
   progress.record(first, played([0, 2]))
-  expect progress.had_help(first) and not progress.had_help(ClassId.timetabled(2))
-  expect progress.resume(first, timetabled(1)).had_help
+  expect had_help(progress.attempt_at(first)) and not had_help(progress.attempt_at(:timetabled(2)))
+  expect resume(progress.attempt_at(first), timetabled(1)).had_help
 }
 
 test "a surprise class earns no stars for the timetable" {
@@ -43,7 +44,7 @@ test "only the latest attempts are kept" {
 
   expect progress.attempts.size == 40 and not progress.attempts.has("infants-0")
   expect progress.attempts.has("infants-11") and not progress.attempts.has("infants-10")
-  expect progress.resume(first, timetabled(1)).lab.words == ["BELL", "PET", "TAN"]
+  expect resume(progress.attempt_at(first), timetabled(1)).lab.words == ["BELL", "PET", "TAN"]
 }
 
 test "no number of surprise classes pushes out an attempt on the timetable, or its hint" {
@@ -53,7 +54,7 @@ test "no number of surprise classes pushes out an attempt on the timetable, or i
     progress.record(:surprise(:infants, u32(seed)), played([0, 2]))
   }
 
-  resumed = progress.resume(first, timetabled(1))
+  resumed = resume(progress.attempt_at(first), timetabled(1))
   expect resumed.lab.words == ["BELL", "PET", "TAN"] and resumed.had_help
   expect progress.attempts.size == 40
 }

@@ -2,6 +2,7 @@
 import widgets/shortcuts
 import ../going
 import ../keys
+import ../rules/attempts
 import ../rules/catalogue { ClassId }
 import ../rules/game { Move }
 import ../rules/lab { Pair }
@@ -16,7 +17,7 @@ import ./tape { Tape }
 import ./top_bar { Sheet, TopBar }
 
 pub view Classroom(id: ClassId, period: Period) {
-  var game = saved.progress.resume(id, period.lesson)
+  var game = attempts.resume(saved.progress.attempt_at(id), period.lesson)
   var flying: Pair? = none
   var shows_report = false
   var sheet: Sheet? = none
@@ -41,7 +42,7 @@ pub view Classroom(id: ClassId, period: Period) {
   task follow_other_tabs {
     restart on saved.progress
 
-    if saved.progress.newer_game(id, @game) is some(newer) {
+    if attempts.newer_game(saved.progress.attempt_at(id), @game) is some(newer) {
       @game = newer
       @flying = none
       @shows_report = false
@@ -70,16 +71,11 @@ pub view Classroom(id: ClassId, period: Period) {
     class="school light"
     on.keydown={if @listener.press(event, keys.commands) is some(move) { play(move) }}
   >
-    <TopBar id={id} title={period.title} open={edit @sheet}/>
+    <TopBar id={copy id} title={period.title} open={edit @sheet}/>
     <main class="classroom">
       <Board game={@game} flying={@flying} on.pick={play(:pick(value))}/>
       <div class="bench">
-        <Machine
-          game={@game}
-          tip={period.tip}
-          on.move={play(value)}
-          on.next={go_on()}
-        />
+        <Machine game={@game} tip={period.tip} on.move={play(value)} on.next={go_on()}/>
         <Tape game={@game}/>
       </div>
       if @flying is some(pair) {

@@ -19,8 +19,8 @@ pub view WordField(
 ) {
   var is_typing = false
   live word = tidy(text)
-  live is_unfinished = @word.is_empty()
-    or options.any(option => option != @word and option.starts_with(@word))
+  live is_unfinished =
+    @word.is_empty() or options.any(option => option != @word and option.starts_with(@word))
   live shown = if @is_unfinished and not is_final and mistake is not some(:other_vowels(_, _)) {
     none
   } else {
@@ -74,4 +74,6 @@ fn explain(word: Str, mistake: Mistake) -> Text {
   }
 }
 
-fn one(vowels: Str) -> Text { if vowels.starts_with("U") { "a {vowels}" } else { "an {vowels}" } }
+fn one(vowels: Str) -> Text {
+  if vowels.starts_with("U") { "a {vowels}" } else { "an {vowels}" }
+}
