@@ -1,6 +1,7 @@
 // A home-made class as its maker gave it, and the rules that it has to keep. One comes from the
 // form, from a link or from storage, so it may hold anything until `Design.roll` has taken it.
 import bytes { Bytes }
+import json { Json }
 import unicode
 import ./roll { Pupil, Roll }
 import ./spelling { Word, frame_of, share_consonants, vowels_of }
@@ -11,10 +12,12 @@ pub const most_goggles = 3
 
 pub data Sleeper { name: Text = "", woke_as: Text = "" }
 pub Sleeper is Bytes
+pub Sleeper is Json
 
 // Two classes are the same class just when their designs are equal.
 pub data Design { pupils: List<Sleeper>, teachers: List<Text>, goggles: Size }
 pub Design is Bytes
+pub Design is Json
 
 pub fn Design.names(self) -> List<Text> { @pupils.map(pupil => pupil.name) + @teachers }
 

@@ -1,0 +1,86 @@
+// My classes: the home-made ones that have been kept, each with its own stars and its attempt.
+import json { Json }
+import ./attempts { Attempt }
+import ./design { Design }
+import ./game { Game }
+import ./progress { Stars }
+
+pub const most_kept = 20
+
+// The par is saved so that listing the classes needs no search. Opening one checks it afresh.
+pub data Kept { title: Text, par: Size, stars: Stars = 0, attempt: Attempt? = none }
+pub Kept is Json
+
+pub type Shelf { pub readonly classes: Map<Design, Kept> = Map() }
+  claim @classes.size <= 20
+
+pub Shelf is Json
+
+pub fn Shelf.new() -> Shelf { Shelf {} }
+
+// Keeps a class, in place of the one that it was edited from, if any. It's false if there's no
+// room.
+pub fn Shelf.keep(edit self, design: Design, kept: Kept, edited_from: Design?) -> Bool {
+  spec before = old @classes
+  claim result
+    == (before.size < 20 or before.has(design) or (edited_from is some(was) and before.has(was)))
+  claim if not result { identical(self, old self) }
+
+  // Keeping a class again changes only its title, and a new one takes nothing from any other.
+  claim if result {
+    @classes.get(design)
+      == if before.get(design) is some(was) { Kept { ..was, title: kept.title } } else { kept }
+  }
+
+  // The one that was edited goes, and no other is touched or added.
+  claim every other: Design {
+    other == design
+      or if result and edited_from == other {
+        not @classes.has(other)
+      } else {
+        @classes.get(other) == before.get(other)
+      }
+  }
+
+  if edited_from is some(original) and original != design { @delete(original) }
+  if edit @classes.get(design) is some(already) {
+    already.title = kept.title
+    return true
+  }
+
+  if @classes.size >= most_kept { return false }
+  @classes[design] = kept
+  true
+}
+
+pub fn Shelf.delete(edit self, design: Design) {
+  claim not @classes.has(design)
+  claim every other: Design {
+    other == design or @classes.get(other) == (old @classes).get(other)
+  }
+
+  if @classes.has(design) { @classes.retain((other, _) => other != design) }
+}
+
+// It's false if that class isn't kept.
+pub fn Shelf.record(edit self, design: Design, game: Game) -> Bool {
+  claim result == (old @classes).has(design)
+  claim if (old @classes).get(design) is some(was) {
+    @classes.get(design) == Kept {
+      ..was,
+      stars: max(was.stars, game.stars()),
+      attempt: attempts.updated(was.attempt, game),
+    }
+  } else {
+    identical(self, old self)
+  }
+
+  claim every other: Design {
+    other == design or @classes.get(other) == (old @classes).get(other)
+  }
+
+  edit kept = @classes.get(design) else return false
+  kept.stars = max(kept.stars, game.stars())
+  kept.attempt = attempts.updated(kept.attempt, game)
+  true
+}
