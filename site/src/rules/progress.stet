@@ -58,6 +58,15 @@ pub fn Progress.record(edit self, id: ClassId, game: Game) {
   if surprises.first() is some(oldest) { @attempts.retain((other, _) => other != oldest) }
 }
 
+// For an attempt that has moved to the shelf.
+pub fn Progress.forget(edit self, id: ClassId) {
+  claim identical(@best, old @best) and @attempt_at(id) is none
+  claim every other, attempt in old @attempts { other == id.key() or @attempts.get(other) == attempt }
+
+  code = id.key()
+  @attempts.retain((other, _) => other != code)
+}
+
 fn is_timetabled(code: Str) -> Bool { ClassId.parse(code) is some(:timetabled(_)) }
 
 // The first class on the timetable that hasn't been finished, if there is one.

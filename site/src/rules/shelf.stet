@@ -18,16 +18,17 @@ pub Shelf is Json
 
 pub fn Shelf.new() -> Shelf { Shelf {} }
 
-// Keeps a class, in place of the one that it was edited from, if any. It's false if there's no
-// room.
-pub fn Shelf.keep(edit self, design: Design, kept: Kept, edited_from: Design?) -> Bool {
+pub type ShelfError = no_room | not_kept
+
+// Keeps a class, in place of the one that it was edited from, if any.
+pub fn Shelf.keep(edit self, design: Design, kept: Kept, edited_from: Design?) {
   spec before = old @classes
-  claim result
+  claim succeeds
     == (before.size < 20 or before.has(design) or (edited_from is some(was) and before.has(was)))
-  claim if not result { identical(self, old self) }
+  claim if fails { identical(self, old self) }
 
   // Keeping a class again changes only its title, and a new one takes nothing from any other.
-  claim if result {
+  claim if succeeds {
     @classes.get(design)
       == if before.get(design) is some(was) { Kept { ..was, title: kept.title } } else { kept }
   }
@@ -35,7 +36,7 @@ pub fn Shelf.keep(edit self, design: Design, kept: Kept, edited_from: Design?) -
   // The one that was edited goes, and no other is touched or added.
   claim every other: Design {
     other == design
-      or if result and edited_from == other {
+      or if succeeds and edited_from == other {
         not @classes.has(other)
       } else {
         @classes.get(other) == before.get(other)
@@ -45,12 +46,11 @@ pub fn Shelf.keep(edit self, design: Design, kept: Kept, edited_from: Design?) -
   if edited_from is some(original) and original != design { @delete(original) }
   if edit @classes.get(design) is some(already) {
     already.title = kept.title
-    return true
+    return
   }
 
-  if @classes.size >= most_kept { return false }
+  if @classes.size >= most_kept { fail ShelfError.no_room }
   @classes[design] = kept
-  true
 }
 
 pub fn Shelf.delete(edit self, design: Design) {
@@ -62,9 +62,8 @@ pub fn Shelf.delete(edit self, design: Design) {
   if @classes.has(design) { @classes.retain((other, _) => other != design) }
 }
 
-// It's false if that class isn't kept.
-pub fn Shelf.record(edit self, design: Design, game: Game) -> Bool {
-  claim result == (old @classes).has(design)
+pub fn Shelf.record(edit self, design: Design, game: Game) {
+  claim succeeds == (old @classes).has(design)
   claim if (old @classes).get(design) is some(was) {
     @classes.get(design) == Kept {
       ..was,
@@ -79,8 +78,7 @@ pub fn Shelf.record(edit self, design: Design, game: Game) -> Bool {
     other == design or @classes.get(other) == (old @classes).get(other)
   }
 
-  edit kept = @classes.get(design) else return false
+  edit kept = @classes.get(design) else fail ShelfError.not_kept
   kept.stars = max(kept.stars, game.stars())
   kept.attempt = attempts.updated(kept.attempt, game)
-  true
 }

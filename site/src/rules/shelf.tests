@@ -13,7 +13,15 @@ fn played(seats: [Size], takes_hint: Bool = false) -> Game {
 }
 
 fn Shelf.put(edit self, teacher: Str, title: Str = "", from: Str? = none) -> Bool {
-  @keep(with_teacher(teacher), Kept { title, par: 2 }, from.map(name => with_teacher(name)))
+  @keep(
+    with_teacher(teacher),
+    Kept { title, par: 2 },
+    from.map(name => with_teacher(name)),
+  ) catch _ {
+    return false
+  }
+
+  true
 }
 
 // Each class's teacher, title and stars, and how many swaps its attempt has.
@@ -28,7 +36,7 @@ fn begun() -> Shelf {
   var shelf = Shelf()
   expect shelf.put("BAG", title: "First") and shelf.put("PAT", title: "Second")
   for game in [played([0, 2, 1, 2]), played([0, 2, 1, 2], takes_hint: true), played([0, 2])] {
-    expect shelf.record(with_teacher("BAG"), game)
+    shelf.record(with_teacher("BAG"), game)
   }
 
   shelf
@@ -44,7 +52,7 @@ test "an edited class replaces the old one, and takes nothing from it" {
   var shelf = begun()
   expect shelf.put("BOG", title: "First", from: "BAG")
   expect shelf.summary() == [("PAT", "Second", 0, 0), ("BOG", "First", 0, 0)]
-  expect not shelf.record(with_teacher("BAG"), played([0, 2]))
+  expect shelf.record(with_teacher("BAG"), played([0, 2])) fails :not_kept
 }
 
 test "editing one class into another that's kept doesn't cost that one its stars" {

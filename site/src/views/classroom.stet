@@ -1,23 +1,26 @@
 // One class being played.
+import icons
 import widgets/shortcuts
 import ../going
 import ../keys
+import ../making
 import ../rules/attempts
 import ../rules/catalogue { ClassId }
 import ../rules/game { Move }
 import ../rules/lab { Pair }
 import ../rules/term { Period }
 import ../saved
+import ../sharing
 import ../sound
 import ./board { Board }
 import ./flight { Flight, flight_time }
 import ./machine { Machine }
 import ./report { Report }
 import ./tape { Tape }
-import ./top_bar { Sheet, TopBar }
+import ./top_bar { Sheet, Tool, TopBar }
 
 pub view Classroom(id: ClassId, period: Period) {
-  var game = attempts.resume(saved.progress.attempt_at(id), period.lesson)
+  var game = attempts.resume(saved.attempt_at(id), period.lesson)
   var flying: Pair? = none
   var shows_report = false
   var sheet: Sheet? = none
@@ -40,9 +43,9 @@ pub view Classroom(id: ClassId, period: Period) {
   }
 
   task follow_other_tabs {
-    restart on saved.progress
+    restart on saved.progress, saved.shelf
 
-    if attempts.newer_game(saved.progress.attempt_at(id), @game) is some(newer) {
+    if attempts.newer_game(saved.attempt_at(id), @game) is some(newer) {
       @game = newer
       @flying = none
       @shows_report = false
@@ -71,7 +74,16 @@ pub view Classroom(id: ClassId, period: Period) {
     class="school light"
     on.keydown={if @listener.press(event, keys.commands) is some(move) { play(move) }}
   >
-    <TopBar id={copy id} title={period.title} open={edit @sheet}/>
+    <TopBar id={copy id} title={period.title} open={edit @sheet}>
+      if id is :made(class) {
+        <Tool
+          label="Keep"
+          icon={icons.bookmark}
+          on.click={making.keep(class, period.lesson, @game.stars())}
+        />
+        <Tool label="Copy link" icon={icons.link} on.click={sharing.copy_link(class)}/>
+      }
+    </TopBar>
     <main class="classroom">
       <Board game={@game} flying={@flying} on.pick={play(:pick(value))}/>
       <div class="bench">

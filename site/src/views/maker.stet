@@ -97,6 +97,13 @@ pub view Maker() {
           <button
             type="button"
             disabled={not @is_playable}
+            on.click={if @verdict is some(:playable(lesson)) { making.keep(making.class, lesson) }}
+          >
+            <Icon name={icons.bookmark}/>"Keep"
+          </button>
+          <button
+            type="button"
+            disabled={not @is_playable}
             on.click={sharing.copy_link(making.class)}
           >
             <Icon name={icons.link}/>"Copy link"

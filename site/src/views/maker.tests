@@ -4,14 +4,14 @@ import ../playing { ask, copied_link, counters, enter, fill, open_maker, pick, s
 with test_tabs
 
 fn is_offered(tab: BrowserTab) -> List<Bool> {
-  ["Play", "Copy link"].map(button => tab.is_enabled(button))
+  ["Play", "Keep", "Copy link"].map(button => tab.is_enabled(button))
 }
 
 fn marked(tab: BrowserTab) -> List<Text> {
   tab.texts(css(".mistake")).filter(text => not text.is_empty())
 }
 
-test "a class can be played or shared only while it has a par" {
+test "a class can be played, kept or shared only while it has a par" {
   tab = open_tab("/")
   open_maker(tab)
   fill(tab, "cat hot", "COT Hat", "BAG")

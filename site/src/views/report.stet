@@ -10,7 +10,7 @@ pub view Report(game: Game, on.next, on.again, on.close) {
 
   <Notice title="Class dismissed!" is_narrow={true} on.close={on.close()}>
     <figure>
-      <ClassPhoto lab={game.lab}/>
+      <ClassPhoto roll={game.lab.roll} words={game.lab.words}/>
       <figcaption>
         for seat, pupil in game.lab.roll.pupils key seat { <Letters text={pupil.name}/> }
       </figcaption>

@@ -9,7 +9,8 @@
   margin: 0;
 }
 
-.classes {
+.classes,
+.kept {
   display: grid;
   grid-template-columns: repeat(auto-fill, minmax(min(11.5rem, 45%), 1fr));
   gap: 0.7rem;
@@ -20,35 +21,6 @@
 
 li {
   margin: 0;
-}
-
-a {
-  display: grid;
-  gap: 0.15rem;
-  height: 100%;
-  padding: 0.4rem;
-  border-radius: 0.5rem;
-  background: white;
-  box-shadow: 0 1px 4px rgb(60 40 10 / 0.3);
-  color: var(--ink);
-  font-size: 0.85rem;
-  text-decoration: none;
-}
-
-a:hover,
-a[aria-current] {
-  box-shadow: 0 0 0 3px var(--primary);
-}
-
-a > :global(.class-photo) {
-  width: 100%;
-  border-radius: 0.3rem;
-}
-
-.score {
-  display: flex;
-  align-items: center;
-  justify-content: space-between;
 }
 
 h3 {

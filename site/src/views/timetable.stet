@@ -1,13 +1,14 @@
 // The dialog for choosing a class.
 import icons { Icon }
-import ../art/class_photo { ClassPhoto }
 import ../going { open_surprise }
 import ../making
 import ../rules/catalogue { ClassId }
+import ../rules/home_made { HomeMade }
 import ../rules/intake { Level }
+import ../rules/shelf { Kept, most_kept }
 import ../saved
+import ./class_tile { ClassTile }
 import ./notice { Notice }
-import ./stars { StarRow }
 
 pub view Timetable(current: ClassId?, on.close) {
   live classes = ClassId.timetable()
@@ -30,6 +31,22 @@ pub view Timetable(current: ClassId?, on.close) {
         <li><ClassLink id={id} is_current={current == id} on.follow={on.close()}/></li>
       }
     </ol>
+    <h3>"My classes " <small>"{saved.shelf.classes.size} of {most_kept}"</small></h3>
+    if saved.shelf.classes.is_empty() {
+      <p class="total">"None yet. Make a class, or open a friend's link, and press Keep."</p>
+    }
+    <ul class="kept" tabindex="-1" aria-label="My classes">
+      for design, kept in saved.shelf.classes key design {
+        <li>
+          <KeptClass
+            class={HomeMade { design, title: kept.title }}
+            kept={kept}
+            current={current}
+            on.follow={on.close()}
+          />
+        </li>
+      }
+    </ul>
     <h3>"Surprise classes"</h3>
     <div class="surprises">
       for level in Level.all {
@@ -52,12 +69,26 @@ view ClassLink(id: ClassId, is_current: Bool, on.follow) {
   live found = id.period()
 
   period = @found else return
-  stars = saved.progress.stars(id)
 
-  <a href="?class={id.code()}" aria-current={if is_current { "page" }} on.click={on.follow()}>
-    // The photograph is put right once the class has been.
-    <ClassPhoto lab={if stars > 0 { period.lesson.finished } else { period.lesson.start() }}/>
-    <strong>"{id.code()}. {period.title}"</strong>
-    <span class="score"><StarRow stars={stars}/><small>"par {period.lesson.par()}"</small></span>
-  </a>
+  <ClassTile
+    id={id}
+    title="{id.code()}. {period.title}"
+    roll={period.lesson.roll()}
+    par={period.lesson.par()}
+    stars={saved.progress.stars(id)}
+    is_current={is_current}
+    on.follow={on.follow()}
+  />
+}
+
+view KeptClass(class: HomeMade, kept: Kept, current: ClassId?, on.follow) {
+  <ClassTile
+    id={:made(class)}
+    title={class.shown_title()}
+    roll={class.design.roll()}
+    par={kept.par}
+    stars={kept.stars}
+    is_current={current is some(:made(playing)) and playing.design == class.design}
+    on.follow={on.follow()}
+  />
 }

@@ -2,7 +2,6 @@ import icons { Drawing, Icon }
 import widgets/tooltips
 import ../rules/catalogue { ClassId }
 import ../saved
-import ../sharing
 import ./how_to_play { HowToPlay }
 import ./letters { Letters }
 import ./timetable { Timetable }
@@ -10,16 +9,15 @@ import ./word_list { WordList }
 
 pub type Sheet = timetable | words | help
 
-pub view TopBar(id: ClassId?, title: Str, edit open: Sheet?) {
+// The children are the tools that only this screen has.
+pub view TopBar(id: ClassId?, title: Str, edit open: Sheet?, children: view()) {
   <header class="bar">
     <h1 aria-label="Back in the Wrong Body"><Letters text="BACK IN THE WRONG BODY"/></h1>
     <h2 dir="auto">
       if id is some(:timetabled(number)) { "{number}. {title}" } else { "{title}" }
     </h2>
     <div class="tools">
-      if id is some(:made(class)) {
-        <Tool label="Copy link" icon={icons.link} on.click={sharing.copy_link(class)}/>
-      }
+      children()
       <Tool label="Timetable" icon={icons.calendar_days} on.click={@open = :timetable}/>
       <Tool
         label="Names"
@@ -47,6 +45,6 @@ pub view TopBar(id: ClassId?, title: Str, edit open: Sheet?) {
   }
 }
 
-view Tool(label: Str, icon: Drawing, ...button) {
+pub view Tool(label: Str, icon: Drawing, ...button) {
   <button class="ghost" ...><Icon name={icon}/>{label}</button>
 }

@@ -1,0 +1,148 @@
+import json
+import test_tabs { BrowserTab, css, open_tab, wait }
+import ./playing { ask, copied_link, counters, fill, link_to, pick, words }
+import ./rules/samples { designed }
+import ./rules/shelf { Kept, Shelf }
+import ./rules/words as word_list
+
+with test_tabs
+
+fn with_big() -> Text {
+  link_to(designed("CAT HOT", "COT HAT", "BIG PUP", 2), title: "Pets")
+}
+
+fn with_load() -> Text {
+  link_to(designed("CAT HOT BOAT MEAN", "COT HAT BEAT MOAN", "BAG LOAD", 2), title: "Boats")
+}
+
+const way_home = "COT PUP HAT BIG CUT BAG HIT POP BUG PIP"
+
+// Each kept class's title, par and stars, as the Timetable shows them.
+fn my_classes(tab: BrowserTab) -> List<Text> {
+  tab.click("Timetable")
+  titles = tab.texts(css(".kept strong"))
+  pars = tab.texts(css(".kept small"))
+  listed = List.filled_by(titles.size, at => {
+    "{titles[at]}, {pars[at]}, {tab.count(css(".kept li:nth-child({at + 1}) .earned"))} stars"
+  })
+
+  tab.click("Close")
+  listed
+}
+
+test "a kept class is listed with its best stars, which aren't among the 36" {
+  set_time_limit(120s)
+  tab = open_tab(with_big())
+  expect my_classes(tab).is_empty()
+  tab.click("Keep")
+  expect my_classes(tab) == ["Pets, par 5, 0 stars"]
+  pick(tab, way_home)
+  tab.visit("/?class=1")
+  expect my_classes(tab) == ["Pets, par 5, 3 stars"]
+  tab.click("Timetable")
+  expect tab.is_visible("0 of 36 stars") and tab.count(css(".kept .class-photo .face")) == 4
+  tab.click(css(".kept a"))
+  expect tab.address() == with_big() and words(tab) == "COT HAT BIG PUP"
+}
+
+test "keeping a class in the middle of a game keeps the game, its help and its stars" {
+  set_time_limit(120s)
+  tab = open_tab(with_big())
+  tab.click("Hint")
+  pick(tab, "COT PUP HAT BIG")
+  keeps_early = each(true, false)
+  if keeps_early {
+    tab.click("Keep")
+    tab.reload()
+  }
+
+  pick(tab, "CUT BAG HIT POP BUG PIP")
+  if not keeps_early { tab.click("Keep") }
+  expect words(tab) == "CAT HOT BIG PUP"
+  tab.reload()
+  expect my_classes(tab) == ["Pets, par 5, 2 stars"] and words(tab) == "COT HAT BIG PUP"
+}
+
+test "an attempt at a kept class outlasts 41 surprise classes, and one that isn't kept doesn't" {
+  set_time_limit(240s)
+  tab = open_tab(with_load())
+  tab.click("Mute")
+  tab.click("Keep")
+  pick(tab, "COT BAG")
+  tab.visit(with_big())
+  pick(tab, "COT PUP")
+  for seed in 0..41 {
+    tab.visit("/?class=infants-{seed}")
+    tab.click("Hint")
+    pick(tab, tab.texts(css(".is-hinted .word")).join(" "))
+  }
+
+  tab.visit(with_load())
+  expect words(tab) == "CAT HAT BEAT MOAN BOG LOAD"
+  tab.visit(with_big())
+  expect words(tab) == "COT HAT BIG PUP"
+}
+
+fn full_shelf() -> Text {
+  var shelf = Shelf()
+  for teacher in word_list.names[..20] {
+    design = designed("CAT HOT", "COT HAT", "PAT {teacher}", 1)
+    shelf.keep(design, Kept { title: teacher, par: 2 }, none)
+  }
+
+  json.encode(shelf)
+}
+
+test "a 21st class is refused, but can still be played and shared" {
+  tab = open_tab("/?make")
+  fill(tab, "CAT HOT", "COT HAT", "BAG")
+  _ = ask(tab)
+
+  // Another tab took the last places, and this one hasn't heard.
+  tab.store(:local, "my-classes", full_shelf(), is_heard: false)
+  tab.click("Keep")
+  expect tab.is_visible("My classes is full, at 20. Delete one in the Timetable to make room.")
+  expect tab.stored(:local, "my-classes") == full_shelf()
+  tab.click("Copy link")
+  tab.click("Play")
+  expect tab.address() == copied_link(tab) and words(tab) == "COT HAT BAG"
+  tab.reload()
+  expect my_classes(tab).size == 20
+}
+
+test "tabs that keep and play at once lose nothing to each other" {
+  set_time_limit(120s)
+  (left, right, third) = (open_tab(with_big()), open_tab(with_load()), open_tab(with_big()))
+  pick(third, "COT PUP")
+  left.click("Keep")
+  right.click("Keep")
+  pick(third, "HAT BIG")
+  pick(right, "COT BAG")
+  expect words(left) == "CUT HIT BAG POP"
+  pick(left, "CUT BAG HIT POP BUG PIP")
+  third.click("Keep")
+  expect my_classes(right) == ["Pets, par 5, 3 stars", "Boats, par 4, 0 stars"]
+  third.visit(with_load())
+  expect counters(third) == ["2/6", "1", "4"]
+}
+
+test "a page from before classes could be kept can't wipe them out" {
+  tab = open_tab(with_load())
+  tab.click("Keep")
+  pick(tab, "COT BAG")
+  tab.store(:local, "progress", `{"best":{"1":3},"attempts":{}}`)
+  tab.reload()
+  expect my_classes(tab) == ["Boats, par 4, 0 stars"] and counters(tab)[1] == "1"
+}
+
+test "Keep doesn't say that it worked, or lose the attempt, when nothing can be saved" {
+  tab = open_tab(with_load())
+  pick(tab, "COT BAG")
+  expect tab.stored(:local, "my-classes") is none
+  tab.set_storage_full(true)
+  tab.click("Keep")
+  expect tab.is_visible("Your changes couldn't be saved on this device.")
+  expect tab.count(css(".toast")) == 0
+  tab.reload()
+  expect counters(tab)[1] == "1"
+}
