@@ -1,12 +1,17 @@
 import router
 import site
+import widgets/dialog
 import widgets/toasts
+import ./making
 import ./rules/catalogue { ClassId }
 import ./saved
 import ./views/classroom { Classroom }
 import ./views/maker { Maker }
 
 const config = site.Config { base: "./" }
+
+// Delete always asks first.
+claim before saved.delete(_) { dialog.confirm returned true }
 
 // An address with no class in it opens this one. It's fixed when the page loads, so that finishing
 // a class doesn't whisk it away.
@@ -17,13 +22,14 @@ view Page() {
   live period = @id?.period()
 
   if router.query("make") is not none {
-    <Maker/>
+    <Maker key={making.sitting}/>
   } else if @id is some(id) and @period is some(period) {
     <Classroom key={id.code()} id={id} period={period}/>
   } else {
     <NoSuchClass/>
   }
-  <toasts.ToastList/>
+  <toasts.ToastList class="light"/>
+  <dialog.ConfirmDialog/>
 }
 
 view NoSuchClass() {

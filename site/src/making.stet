@@ -1,5 +1,7 @@
-// The class that's in the maker. It outlasts the form, so that Back returns to it after a trial.
+// Making, keeping and deleting classes. The one that's in the maker outlasts the form, so that Back
+// returns to it after a trial.
 import router
+import widgets/dialog
 import widgets/toasts
 import ./rules/design { Design, Sleeper }
 import ./rules/home_made { HomeMade }
@@ -15,16 +17,58 @@ const blank = HomeMade {
 pub var typed = blank
 pub live class = HomeMade { ..@typed, design: @typed.design.tidied() }
 
+// The kept class that keeping this one would replace.
+var edited_from: Design? = none
+
+pub live original: HomeMade? = if @edited_from is some(design)
+    and saved.shelf.classes.get(design) is some(kept) {
+  HomeMade { design, title: kept.title }
+} else {
+  none
+}
+
+// It counts the classes that have been put in the form, which starts over for each.
+pub var sitting = 0
+
 pub fn change(make_change: fn(edit HomeMade)) { make_change(edit @typed) }
 
-pub fn clear() { @typed = blank }
+pub fn clear() {
+  @typed = blank
+  @edited_from = none
+}
 
-pub fn open_maker() { router.push("?make") }
+// A new class that hasn't been kept is left in the form, since it's nowhere else.
+pub fn open_maker() {
+  if @edited_from is not none or saved.shelf.classes.has(@class.design) { clear() }
+  go_to_form()
+}
+
+pub fn open_to_edit(class: HomeMade) {
+  @typed = class
+  @edited_from = class.design
+  go_to_form()
+}
+
+fn go_to_form() {
+  @sitting += 1
+  router.push("?make")
+}
 
 // The lesson shows that the class has a par. The stars are those of a game that's on show.
 pub fn keep(class: HomeMade, lesson: Lesson, stars: Stars = 0) {
-  match saved.keep(class, lesson, stars, none) {
-    :kept => toasts.show("Kept in My classes, in the Timetable.", kind: :success)
+  // An edited class may be tried out first, and kept from the classroom.
+  replaced = if class == @class { copy @edited_from } else { none }
+  is_another = replaced != class.design and saved.shelf.classes.has(class.design)
+  match saved.keep(class, lesson, stars, replaced) {
+    :kept => {
+      // Editing goes on with the result, unless that's a class which the player never chose to
+      // edit.
+      if replaced is not none {
+        @edited_from = if is_another { none } else { class.design }
+      }
+
+      toasts.show("Kept in My classes, in the Timetable.", kind: :success)
+    }
     :no_room => toasts.show(
       "My classes is full, at {most_kept}. Delete one in the Timetable to make room.",
       kind: :error,
@@ -32,4 +76,16 @@ pub fn keep(class: HomeMade, lesson: Lesson, stars: Stars = 0) {
     // The slot has told the player.
     :not_saved => {}
   }
+}
+
+pub action ask_to_delete(class: HomeMade) {
+  skip if running
+
+  is_sure = await dialog.confirm(
+    "Delete “{class.shown_title()}”?",
+    detail: "Its stars and any unfinished attempt go too. Links to it will still work.",
+    accept: "Delete",
+    is_destructive: true,
+  )
+  if is_sure { saved.delete(class.design) }
 }

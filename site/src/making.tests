@@ -1,6 +1,6 @@
 import json
 import test_tabs { BrowserTab, css, open_tab, wait }
-import ./playing { ask, copied_link, counters, fill, link_to, pick, words }
+import ./playing { ask, copied_link, counters, enter, fill, link_to, go_to_maker, pick, words }
 import ./rules/samples { designed }
 import ./rules/shelf { Kept, Shelf }
 import ./rules/words as word_list
@@ -145,4 +145,98 @@ test "Keep doesn't say that it worked, or lose the attempt, when nothing can be 
   expect tab.count(css(".toast")) == 0
   tab.reload()
   expect counters(tab)[1] == "1"
+}
+
+fn edit_class(tab: BrowserTab, title: Str) {
+  tab.click("Timetable")
+  tab.click("Edit {title}")
+  wait(1s)
+}
+
+test "a new title keeps the stars, a new word doesn't, and the old link still opens the old class" {
+  set_time_limit(120s)
+  tab = open_tab(with_big())
+  tab.click("Keep")
+  pick(tab, way_home)
+  edit_class(tab, "Pets")
+  expect tab.is_visible("Edit a class") and tab.is_visible("There's a way home. Par is 5.")
+  tab.type("Title", "Hats")
+  tab.click("Keep")
+  expect my_classes(tab) == ["Hats, par 5, 3 stars"]
+
+  if each(false, true) { edit_class(tab, "Hats") }
+  enter(tab, "Teacher 1", "BUG")
+  expect ask(tab) == "There's a way home. Par is 4."
+  tab.click("Keep")
+  expect my_classes(tab) == ["Hats, par 4, 0 stars"]
+  tab.visit(with_big())
+  expect words(tab) == "COT HAT BIG PUP" and tab.texts(css(".bar h2")) == ["Pets"]
+}
+
+test "an edited class replaces the old one even if it's tried first, and doesn't take its attempt" {
+  set_time_limit(120s)
+  tab = open_tab(with_big())
+  tab.click("Keep")
+  pick(tab, "COT PUP")
+  edit_class(tab, "Pets")
+  enter(tab, "Teacher 1", "BUG")
+  _ = ask(tab)
+  tab.click("Play")
+  expect my_classes(tab) == ["Pets, par 5, 0 stars"]
+  tab.click("Keep")
+  expect my_classes(tab) == ["Pets, par 4, 0 stars"] and words(tab) == "COT HAT BUG PUP"
+}
+
+test "only the class that was opened with Edit is ever replaced" {
+  set_time_limit(120s)
+  tab = open_tab("/?make")
+  fill(tab, "CAT HOT", "COT HAT", "BAG")
+  keep_as(tab, "One", "BAG")
+  keep_as(tab, "Two", "PAT")
+
+  // Two turns into One, and what's kept after that is a class of its own.
+  edit_class(tab, "Two")
+  keep_as(tab, "One again", "BAG")
+  keep_as(tab, "Three", "MASS")
+
+  // An edit that's given up has no hold on the next class.
+  edit_class(tab, "Three")
+  go_to_maker(tab)
+  expect tab.value("Pupil 1") == ""
+  fill(tab, "CAT HOT", "COT HAT", "TAP")
+  keep_as(tab, "Four", "TAP")
+  expect my_classes(tab).map(line => "{line.cut(',').0}") == ["One again", "Three", "Four"]
+}
+
+fn keep_as(tab: BrowserTab, title: Str, teacher: Str) {
+  tab.type("Title", title)
+  enter(tab, "Teacher 1", teacher)
+  _ = ask(tab)
+  tab.click("Keep")
+  wait(6s)
+}
+
+test "a class that isn't kept yet is still in the maker after a look at another" {
+  tab = open_tab("/?make")
+  enter(tab, "Pupil 1", "cat")
+  tab.click("Timetable")
+  tab.click(css(".classes li:first-child a"))
+  go_to_maker(tab)
+  expect tab.value("Pupil 1") == "cat"
+}
+
+test "Delete asks first, and takes just that class" {
+  tab = open_tab(with_big())
+  tab.click("Keep")
+  tab.visit(with_load())
+  tab.click("Keep")
+  tab.click("Timetable")
+  tab.click("Delete Pets")
+  expect tab.is_visible("Delete “Pets”?")
+  tab.click("Cancel")
+  expect tab.texts(css(".kept strong")) == ["Pets", "Boats"]
+  tab.click("Delete Pets")
+  tab.click(css("dialog.confirm .danger"))
+  tab.reload()
+  expect my_classes(tab) == ["Boats, par 4, 0 stars"]
 }

@@ -27,7 +27,7 @@ pub fn copied_link(tab: BrowserTab) -> Text {
   "/?{link.cut('?').1 else panic("it has no query")}"
 }
 
-pub fn open_maker(tab: BrowserTab) {
+pub fn go_to_maker(tab: BrowserTab) {
   tab.click("Timetable")
   tab.click("Make a class")
 }

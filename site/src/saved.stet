@@ -48,6 +48,8 @@ pub fn keep(class: HomeMade, lesson: Lesson, stars: Stars, edited_from: Design?)
   :kept
 }
 
+pub fn delete(design: Design) { @shelf_slot.change(it => it.delete(design)) }
+
 pub fn toggle_names() {
   @settings_slot.change(it => it.shows_names = not it.shows_names)
 }

@@ -21,6 +21,12 @@ form {
   box-shadow: 0 0.3rem 0.8rem rgb(60 40 10 / 0.3);
 }
 
+.editing {
+  margin: 0;
+  overflow-wrap: anywhere;
+  font-size: 0.9rem;
+}
+
 fieldset {
   display: grid;
   grid-template-columns: minmax(0, 1fr);

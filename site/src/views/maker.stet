@@ -63,6 +63,12 @@ pub view Maker() {
     check()
   }
 
+  // A class that's being edited, or has just been tried out, is ready to keep straight away.
+  task check_what_is_there {
+    if making.class.design.roll() is not none { check() }
+  }
+
+  live heading: Str = if making.original is none { "Make a class" } else { "Edit a class" }
   live message: Text = if find_teachers.running {
     "Looking for teachers…"
   } else if check.running and @verdict is none {
@@ -73,11 +79,17 @@ pub view Maker() {
     announce(@verdict)
   }
 
-  <title>"Make a class · Back in the Wrong Body"</title>
+  <title>"{@heading} · Back in the Wrong Body"</title>
   <div class="school light">
-    <TopBar id={none} title="Make a class" open={edit @sheet}/>
+    <TopBar id={none} title={@heading} open={edit @sheet}/>
     <main class="maker">
       <form on.submit={check()}>
+        if making.original is some(original) {
+          <p class="editing">
+            "Keeping this replaces “" <bdi>{original.shown_title()}</bdi> "”. Unless only the title "
+            "changes, its stars and attempt won't carry over."
+          </p>
+        }
         <TitleField/>
         <Pupils is_final={edit @is_final}/>
         <Teachers is_final={edit @is_final} on.find={find_teachers()}/>

@@ -1,5 +1,5 @@
 import test_tabs { BrowserTab, css, open_tab, wait }
-import ../playing { ask, copied_link, counters, enter, fill, open_maker, pick, screen, words }
+import ../playing { ask, copied_link, counters, enter, fill, go_to_maker, pick, screen, words }
 
 with test_tabs
 
@@ -13,7 +13,7 @@ fn marked(tab: BrowserTab) -> List<Text> {
 
 test "a class can be played, kept or shared only while it has a par" {
   tab = open_tab("/")
-  open_maker(tab)
+  go_to_maker(tab)
   fill(tab, "cat hot", "COT Hat", "BAG")
   expect not is_offered(tab).has(true)
   expect ask(tab) == "There's a way home. Par is 2." and not is_offered(tab).has(false)

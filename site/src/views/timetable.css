@@ -23,6 +23,27 @@ li {
   margin: 0;
 }
 
+.kept {
+  outline: none;
+}
+
+.kept li {
+  display: grid;
+  grid-template: 1fr auto / minmax(0, 1fr);
+  gap: 0.3rem;
+}
+
+.tools {
+  display: grid;
+  grid-template-columns: 1fr 1fr;
+  gap: 0.3rem;
+}
+
+.tools button {
+  padding-inline: 0;
+  font-size: 0.85rem;
+}
+
 h3 {
   margin: 0;
 }

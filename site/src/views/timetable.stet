@@ -91,4 +91,18 @@ view KeptClass(class: HomeMade, kept: Kept, current: ClassId?, on.follow) {
     is_current={current is some(:made(playing)) and playing.design == class.design}
     on.follow={on.follow()}
   />
+  <div class="tools">
+    <button
+      aria-label="Edit {class.shown_title()}"
+      on.click={
+        making.open_to_edit(class)
+        on.follow()
+      }
+    >
+      "Edit"
+    </button>
+    <button aria-label="Delete {class.shown_title()}" on.click={making.ask_to_delete(class)}>
+      "Delete"
+    </button>
+  </div>
 }
