@@ -1,5 +1,6 @@
 /* Everything on a card is measured in ems, and the board sets the font size. */
 .body {
+  --rim: 0.45em;
   position: relative;
   display: flex;
   flex-direction: column;
@@ -8,7 +9,7 @@
   gap: 0.3em;
   width: 100%;
   height: 100%;
-  padding: 0.45em;
+  padding: var(--rim);
   border-radius: 0.6em;
   background: var(--paper);
   box-shadow: 0 0.25em 0.7em rgb(0 0 0 / 0.4);
@@ -58,7 +59,13 @@
 }
 
 .word {
+  container-type: inline-size;
   font-size: 1.55em;
+}
+
+/* A long word shrinks to fit. No letter is much over an em wide. */
+.word > :global(.letters) {
+  font-size: min(1em, 100cqw / (var(--letters) + 0.3));
   letter-spacing: 0.02em;
 }
 
@@ -92,6 +99,14 @@
   padding-inline: 0.25em;
   font: italic 0.94em / 1.1 var(--font-heading);
   text-wrap: balance;
+}
+
+.foot {
+  container-type: inline-size;
+  position: relative;
+  flex: 1;
+  margin: 0 calc(-1 * var(--rim)) calc(-1 * var(--rim));
+  padding: 0 var(--rim) var(--rim);
 }
 
 .fits {
@@ -138,13 +153,16 @@
   background: #9db9c6;
 }
 
+/* It's laid over the foot of the card, so that it hides no face or clue, and nothing moves. */
 .forecast {
   position: absolute;
-  inset: auto -0.45em -0.1em;
-  padding: 0.3em 0;
+  inset: -0.05em 0 0;
+  align-content: center;
+  border-radius: 0 0 0.65em 0.65em;
   background: var(--ink);
   color: white;
-  font-size: 0.88em;
+  font-size: min(0.95em, 8.6cqw);
+  white-space: nowrap;
 }
 
 .is-refused .forecast {

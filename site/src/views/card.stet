@@ -41,13 +41,15 @@ pub view Card(game: Game, seat: Seat, is_vacant: Bool, on.pick) {
         has_goggles={@lab.drafted.has(seat)}
       />
       <Stamps lab={@lab} seat={seat}/>
-      if @outlook is some(outlook) { <Forecast seat={seat} outlook={outlook}/> }
     </span>
-    <span class="word"><Letters text={@word}/></span>
+    <span class="word" style.--letters={@word.size}><Letters text={@word}/></span>
     <NameTag lab={@lab} seat={seat} shows_name={not @is_pupil or saved.settings.shows_names}/>
-    <span class="fits" id="fits-{seat}">
-      <small>"fits"</small>
-      for vowels in standing.fitting_vowels(@lab, seat) { <Letters text={vowels}/> }
+    <span class="foot">
+      <span class="fits" id="fits-{seat}">
+        <small>"fits"</small>
+        for vowels in standing.fitting_vowels(@lab, seat) { <Letters text={vowels}/> }
+      </span>
+      if @outlook is some(outlook) { <Forecast seat={seat} outlook={outlook}/> }
     </span>
   </button>
 }

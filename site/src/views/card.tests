@@ -1,4 +1,4 @@
-import test_tabs { css, open_tab, wait }
+import test_tabs { BoundingBox, css, open_tab, wait }
 import ../playing { pick }
 
 with test_tabs
@@ -56,4 +56,25 @@ test "a card shows its face, what fits it, who it has met and what stops it" {
     "SAIP isn't listed", "SOUL + PAIR", "SEAL + BAIT", "Too few goggles", "SEEL isn't listed",
     "Too few goggles",
   ]
+}
+
+fn is_within(inner: BoundingBox, outer: BoundingBox) -> Bool {
+  inner.x >= outer.x and inner.x + inner.width <= outer.x + outer.width
+}
+
+test "long words and forecasts stay on their cards, and hide no face or clue" {
+  set_time_limit(120s)
+  (width, height) = each((360, 700), (390, 800), (800, 380), (1280, 800))
+  tab = open_tab("/?class=8")
+  tab.resize(width, height)
+  pick(tab, "JINGLE")
+  expect tab.count(css(".forecast")) == 8
+  expect not tab.overflows_horizontally(css(".forecast"))
+  for seat in [0, 1, 2, 4, 5, 6, 7, 8] {
+    card = tab.bounding_box(css("#seat-{seat}"))
+    expect is_within(tab.bounding_box(css("#seat-{seat} .word .letters")), card)
+    forecast = tab.bounding_box(css("#outlook-{seat}"))
+    expect not tab.bounding_boxes(css("#seat-{seat} :is(.photo, .word, .tag)"))
+      .any(part => part.overlaps(forecast))
+  }
 }
