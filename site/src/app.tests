@@ -1,5 +1,6 @@
 import test_tabs { css, open_tab, wait }
-import ./playing { counters, pick, screen, words }
+import ./playing { counters, link_to, pick, screen, words }
+import ./rules/samples { designed }
 
 with test_tabs
 
@@ -94,6 +95,34 @@ test "the largest classes fit a phone, with the machine always in view" {
   expect screen_box.y + screen_box.height < 700.0
 }
 
+test "on a phone, either way up, every card and the machine are in view at once" {
+  set_time_limit(120s)
+  (width, height) = each((390, 800), (800, 380))
+  tab = open_tab("/")
+  tab.resize(width, height)
+  for number in 1..=12 {
+    tab.visit("/?class={number}")
+    machine = tab.bounding_box(css(".cabinet"))
+    cards = tab.bounding_boxes(css(".body"))
+    expect not cards.any(card => card.overlaps(machine))
+    expect (cards + [machine]).all(box => box.y + box.height <= F64(height))
+    expect not tab.overflows_horizontally(css("html"))
+  }
+}
+
+test "the maker, and a class with the widest title, fit a phone" {
+  (width, height) = each((320, 640), (390, 800), (800, 380))
+  tab = open_tab(link_to(designed("CAT HOT", "COT HAT", "BAG", 1), title: "W".repeat(30)))
+  tab.resize(width, height)
+  expect not tab.overflows_horizontally(css("html, .bar, .tools"))
+  tab.click("Keep")
+  tab.click("Timetable")
+  expect not tab.overflows_horizontally(css("dialog, .kept a"))
+  tab.click(css(".kept button", text: "Edit"))
+  expect not tab.overflows_horizontally(css("html, form"))
+  expect tab.bounding_boxes(css("form :is(input, select, button)")).all(box => box.height >= 44.0)
+}
+
 test "two tabs that play at once both keep their stars" {
   (left, right) = (open_tab("/?class=1"), open_tab("/?class=2"))
   pick(left, "BALL TEN")
@@ -128,4 +157,16 @@ test "a tab that was left open doesn't wipe out the swaps made in another" {
 test "clicking at random never breaks the page" {
   set_time_limit(120s)
   open_tab("/?class={each("1", "5", "seniors-3")}").run_random_steps(60)
+}
+
+test "clicking at random never breaks the maker, or a home-made class" {
+  set_time_limit(120s)
+  tab = open_tab(link_to(designed("CAT HOT", "COT HAT", "BIG PUP", 2), title: "Pets"))
+  tab.click("Keep")
+  if each(false, true) {
+    tab.click("Timetable")
+    tab.click("Edit Pets")
+  }
+
+  tab.run_random_steps(60)
 }

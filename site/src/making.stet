@@ -67,7 +67,7 @@ pub fn keep(class: HomeMade, lesson: Lesson, stars: Stars = 0) {
         @edited_from = if is_another { none } else { class.design }
       }
 
-      toasts.show("Kept in My classes, in the Timetable.", kind: :success)
+      toasts.show("Kept in My classes.", kind: :success, duration: 3s)
     }
     :no_room => toasts.show(
       "My classes is full, at {most_kept}. Delete one in the Timetable to make room.",

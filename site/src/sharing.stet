@@ -9,7 +9,7 @@ pub action copy_link(class: HomeMade) {
 
   link = "{window.origin}{window.location.pathname}?class={ClassId.made(class).code()}"
   if await Clipboard.write(link) {
-    toasts.show("Link copied.")
+    toasts.show("Link copied.", kind: :success, duration: 3s)
   } else {
     toasts.show("This browser wouldn't copy it. While you play the class, its address is the link.")
   }

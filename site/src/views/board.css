@@ -61,16 +61,12 @@ ul {
 }
 
 li {
+  container: place / inline-size;
   width: 10em;
   margin: 0;
 }
 
 @media (max-width: 44rem) {
-  .board {
-    padding-inline: 0.4rem;
-    border-width: 0.3rem;
-  }
-
   ul {
     gap: 0.8em 0.5em;
     font-size: min(100cqw / (min(var(--columns), 3) * 9.4), 16px);
@@ -78,6 +74,56 @@ li {
 
   li {
     width: 9em;
+  }
+
+  /* More than three would take a second row of tall cards, so these lie on their sides, in twos. */
+  .is-crowded ul {
+    gap: 0.4em;
+    font-size: min(100cqw / 26.5, 16px);
+  }
+
+  .is-crowded li {
+    width: 13em;
+  }
+}
+
+@media (max-width: 44rem), (max-width: 60rem) and (max-height: 32rem) {
+  .board {
+    padding: 0.15rem 0.3rem 0.35rem;
+    border-width: 0.3rem;
+  }
+
+  .rows {
+    gap: 0.2rem;
+  }
+
+  header {
+    margin-bottom: 0.2rem;
+    line-height: 1.2;
+  }
+
+  h3 {
+    font-size: 0.95rem;
+  }
+
+  p {
+    font-size: 0.8rem;
+  }
+
+  .spare svg {
+    height: 0.8rem;
+  }
+}
+
+/* On a phone that's turned sideways, every card lies on its side, up to four in a row. */
+@media (min-width: 34rem) and (max-width: 60rem) and (max-height: 32rem) {
+  .board ul {
+    gap: 0.3em;
+    font-size: clamp(11.5px, 100cqw / (min(var(--columns), 4) * 12.4), 16px);
+  }
+
+  .board li {
+    width: 12em;
   }
 }
 

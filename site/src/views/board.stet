@@ -8,11 +8,13 @@ import ./chalk { ChalkFlask, ChalkNotes }
 
 pub view Board(game: Game, flying: Pair?, on.pick: Seat) {
   live roll = game.lab.roll
+  live columns = max(@roll.pupils.size, @roll.teachers.size)
 
   <div
     class="board"
     class.is-solved={game.lab.is_solved()}
-    style.--columns={max(@roll.pupils.size, @roll.teachers.size)}
+    class.is-crowded={@columns > 3}
+    style.--columns={@columns}
   >
     <ChalkNotes/>
     <div class="rows">

@@ -118,6 +118,10 @@
   font-size: 0.78em;
 }
 
+.foot:has(.forecast) .fits {
+  opacity: 0;
+}
+
 .fits small {
   color: #675d52;
   font-size: 1em;
@@ -177,8 +181,59 @@
     scroll-margin-bottom: 9rem;
   }
 
+  .body[aria-pressed="true"] {
+    translate: 0 -0.1em;
+  }
+
   .photo > :global(.portrait) {
     aspect-ratio: 10 / 7;
+  }
+}
+
+/* Where the board is short of height it makes its places wide, and the photograph goes at the side. */
+@container place (min-width: 11em) {
+  .body {
+    --rim: 0.25em;
+    display: grid;
+    grid-template: "photo word" auto "photo tag" 1fr "foot foot" auto / 33% minmax(0, 1fr);
+    gap: 0.15em 0.25em;
+  }
+
+  .photo {
+    grid-area: photo;
+  }
+
+  .photo > :global(.portrait) {
+    position: absolute;
+    height: 100%;
+    aspect-ratio: auto;
+  }
+
+  .stamp {
+    width: 1.05em;
+    height: 1.05em;
+  }
+
+  .word {
+    font-size: 1.25em;
+    line-height: 1.1;
+  }
+
+  .name {
+    padding-block: 0 0.1em;
+    letter-spacing: 0;
+  }
+
+  .clue {
+    flex: 1;
+    min-height: 2.25em;
+    padding-inline: 0.1em;
+    font-size: 0.88em;
+  }
+
+  .foot {
+    grid-area: foot;
+    padding-top: 0.15em;
   }
 }
 

@@ -32,3 +32,26 @@
     display: contents;
   }
 }
+
+/* A phone that's turned sideways has no height to spare, so the machine goes beside the board. */
+@media (min-width: 34rem) and (max-width: 60rem) and (max-height: 32rem) {
+  .classroom {
+    display: grid;
+    grid-template-columns: minmax(0, 1fr) 10.5rem;
+    gap: 0.3rem;
+    padding: 0 0.3rem 0.3rem;
+  }
+
+  .classroom > :global(.board) {
+    margin-bottom: 0;
+  }
+
+  .bench {
+    position: sticky;
+    top: 0.3rem;
+    display: block;
+    align-self: start;
+    max-height: calc(100dvh - 2.8rem);
+    overflow-y: auto;
+  }
+}

@@ -132,3 +132,25 @@ button:focus-visible {
     font-size: 0.68rem;
   }
 }
+
+/* It's a column again on a phone that's turned sideways. */
+@media (min-width: 34rem) and (max-width: 60rem) and (max-height: 32rem) {
+  .machine {
+    position: static;
+  }
+
+  .cabinet {
+    grid-template-columns: minmax(0, 1fr);
+    border-radius: 0.8rem;
+  }
+
+  .screen {
+    min-height: 8.2rem;
+    font-size: 0.72rem;
+  }
+
+  .buttons {
+    grid-template-columns: 1fr 1fr;
+    gap: 0.35rem 0.25rem;
+  }
+}

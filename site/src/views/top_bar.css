@@ -46,22 +46,64 @@ button[aria-pressed="true"] {
 
 @media (max-width: 44rem) {
   .bar {
-    justify-content: center;
-    gap: 0.3rem;
-    padding-inline: 0.5rem;
+    justify-content: space-between;
+    gap: 0.1rem 0.6rem;
+    padding: 0.3rem 0.5rem 0.2rem;
   }
 
-  h1,
+  h1 {
+    font-size: 0.75rem;
+  }
+
   h2 {
+    flex: 0 1 auto;
+    min-width: 0;
+    font-size: 1rem;
+  }
+
+  .tools {
     flex: 0 0 100%;
-    text-align: center;
+    justify-content: center;
+    gap: 0;
   }
 
   button {
+    flex: 0 1 4.2rem;
     flex-direction: column;
     gap: 0;
     height: auto;
-    padding-block: 0.3rem;
-    font-size: 0.72rem;
+    padding: 0.3rem 0.15rem;
+    font-size: 0.68rem;
+  }
+}
+
+/* On a phone that's turned sideways it's one row, and the class's title stands for the game's. */
+@media (min-width: 34rem) and (max-width: 60rem) and (max-height: 32rem) {
+  .bar {
+    flex-wrap: nowrap;
+    gap: 0.5rem;
+    padding: 0.1rem 0.6rem;
+  }
+
+  h1 {
+    position: absolute;
+    clip-path: inset(50%);
+  }
+
+  h2 {
+    min-width: 0;
+    font-size: 1rem;
+  }
+
+  .tools {
+    flex: none;
+  }
+
+  button {
+    flex: none;
+    height: auto;
+    min-height: 2rem;
+    padding: 0 0.35rem;
+    font-size: 0.75rem;
   }
 }
