@@ -18,3 +18,8 @@
   --gold: #ffc933;
   --wrong: #a3231b;
 }
+
+/* Its question has a class's title in it, which may be one long word. */
+dialog.confirm {
+  overflow-wrap: anywhere;
+}

@@ -28,8 +28,10 @@ view Page() {
   } else {
     <NoSuchClass/>
   }
-  <toasts.ToastList class="light"/>
-  <dialog.ConfirmDialog/>
+  <div class="light">
+    <toasts.ToastList/>
+    <dialog.ConfirmDialog/>
+  </div>
 }
 
 view NoSuchClass() {

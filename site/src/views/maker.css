@@ -98,6 +98,8 @@ select {
 }
 
 .verdict {
+  /* The buttons below come into view with it. */
+  scroll-margin-bottom: 7.5rem;
   min-height: 3.9rem;
   margin: 0;
   padding: 0.6rem 0.75rem;

@@ -32,7 +32,7 @@ pub view Maker() {
   // These are the pupils that no teachers were found for.
   var unstaffed: List<Sleeper>? = none
 
-  action check() {
+  action check(was_asked: Bool = true) {
     restart if running
 
     @is_final = true
@@ -41,7 +41,12 @@ pub view Maker() {
     await let_it_show()
     design = copy making.class.design
     @checked = (design, HomeMade { design }.check())
-    if @verdict == :unfair { await go_to_mistake() }
+    await next_draw()
+    if @verdict == :unfair {
+      Window.focus_match(".maker [aria-invalid=true]", 0)
+    } else if was_asked {
+      Window.scroll_into_view("answer")
+    }
   }
 
   action find_teachers() {
@@ -52,6 +57,7 @@ pub view Maker() {
     pupils = copy making.class.design.pupils
     found = staffing.find_teachers(pupils) else {
       @unstaffed = pupils
+      Window.scroll_into_view("answer")
       return
     }
 
@@ -65,7 +71,7 @@ pub view Maker() {
 
   // A class that's being edited, or has just been tried out, is ready to keep straight away.
   task check_what_is_there {
-    if making.class.design.roll() is not none { check() }
+    if making.class.design.roll() is not none { check(was_asked: false) }
   }
 
   live heading: Str = if making.original is none { "Make a class" } else { "Edit a class" }
@@ -86,14 +92,21 @@ pub view Maker() {
       <form on.submit={check()}>
         if making.original is some(original) {
           <p class="editing">
-            "Keeping this replaces “" <bdi>{original.shown_title()}</bdi> "”. Unless only the title "
+            "Keeping this replaces “"
+            <bdi>{original.shown_title()}</bdi>
+            "”. Unless only the title "
             "changes, its stars and attempt won't carry over."
           </p>
         }
         <TitleField/>
         <Pupils is_final={edit @is_final}/>
         <Teachers is_final={edit @is_final} on.find={find_teachers()}/>
-        <p class="verdict" class.alarm={@verdict is not none and not @is_playable} role="status">
+        <p
+          id="answer"
+          class="verdict"
+          class.alarm={@verdict is not none and not @is_playable}
+          role="status"
+        >
           {@message}
         </p>
         <div class="actions">
@@ -138,11 +151,6 @@ pub view Maker() {
 
 // A search holds up the page, so this gives the browser time to paint first.
 fn let_it_show() { await sleep(30ms) }
-
-fn go_to_mistake() {
-  await next_draw()
-  Window.focus_match(".maker [aria-invalid=true]", 0)
-}
 
 fn announce(verdict: Verdict?) -> Text {
   match verdict {

@@ -136,6 +136,16 @@ test "Find teachers changes nothing if it finds none, or if the pupils need putt
     == ["SOUP", "BAG", "2"]
 }
 
+test "on a phone, the answer is brought into view from wherever it was asked for" {
+  tab = open_tab("/?make")
+  tab.resize(390, 500)
+  fill(tab, "CAT HOT", "COT HAT", "BAG")
+  tab.press_in("Title", "enter")
+  wait(1s)
+  play = tab.bounding_box("Play")
+  expect tab.bounding_box(css(".verdict")).y >= 0.0 and play.y + play.height <= 500.0
+}
+
 test "the suggestions go once a word is complete, and come back at a click" {
   tab = open_tab("/?make")
   tab.type("Pupil 1", "cat")
