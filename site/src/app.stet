@@ -10,9 +10,6 @@ import ./views/maker { Maker }
 
 const config = site.Config { base: "./" }
 
-// Delete always asks first.
-claim before saved.delete(_) { dialog.confirm returned true }
-
 // An address with no class in it opens this one. It's fixed when the page loads, so that finishing
 // a class doesn't whisk it away.
 var usual_class = saved.progress.next_class() else ClassId.timetabled(1)

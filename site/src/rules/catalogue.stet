@@ -41,7 +41,28 @@ pub proof fn code_names_its_class(id: ClassId) {
   claim ClassId.parse(id.code()) == id
 }
 
+// Two home-made classes share their progress just when they're the same class, and neither shares
+// it with a class of any other kind.
+pub proof fn key_names_its_design(class: HomeMade, other: ClassId) {
+  require other is not :timetabled(number) or 1 <= number <= term.class_count
+  claim (ClassId.made(class).key() == other.key())
+    == (other is :made(made) and made.design == class.design)
+
+  code_names_its_class(:made(HomeMade { design: class.design }))
+  if other is :made(made) {
+    code_names_its_class(:made(HomeMade { design: made.design }))
+  } else {
+    code_names_its_class(other)
+  }
+}
+
 pub fn ClassId.period(self) -> Period? {
+  claim if self is :made(class) and result is some(period) {
+    class.design.is_fair()
+      and class.design.describes(period.lesson.roll())
+      and period.title == class.shown_title()
+  }
+
   match self {
     :timetabled(number) => term.period(number)
     :surprise(level, seed) => Period {

@@ -71,10 +71,26 @@ pub fn Design.roll(self) -> Roll? {
   if any seat in 0..frames.size { frames[..seat].has(frames[seat]) } { return none }
 
   var pupils = List<Pupil>(), teachers = List<Word>()
-  for pupil in @pupils {
+  for seat, pupil in @pupils {
+    invariant pupils.size == seat and every at in 0..seat {
+      pupils[at].name == @pupils[at].name and pupils[at].woke_as == @pupils[at].woke_as
+    }
+
     pupils.push(Pupil { name: try Word.of(pupil.name), woke_as: try Word.of(pupil.woke_as) })
   }
 
-  for teacher in @teachers { teachers.push(try Word.of(teacher)) }
-  Roll.woken(pupils, teachers, @goggles)
+  for place, teacher in @teachers {
+    invariant teachers.size == place and every at in 0..place { teachers[at] == @teachers[at] }
+
+    teachers.push(try Word.of(teacher))
+  }
+
+  roll = try Roll.woken(pupils, teachers, @goggles)
+  prove roll.pupils.map(pupil => vowels_of(pupil.name))
+    == @pupils.map(pupil => vowels_of(pupil.name))
+  prove roll.pupils.map(pupil => vowels_of(pupil.woke_as))
+    == @pupils.map(pupil => vowels_of(pupil.woke_as))
+  prove @names().all_distinct(name => frame_of(name))
+  prove every name in @names() { is_listed(name) and clue_of(name) is not none }
+  roll
 }

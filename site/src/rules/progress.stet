@@ -61,7 +61,9 @@ pub fn Progress.record(edit self, id: ClassId, game: Game) {
 // For an attempt that has moved to the shelf.
 pub fn Progress.forget(edit self, id: ClassId) {
   claim identical(@best, old @best) and @attempt_at(id) is none
-  claim every other, attempt in old @attempts { other == id.key() or @attempts.get(other) == attempt }
+  claim every other, attempt in old @attempts {
+    other == id.key() or @attempts.get(other) == attempt
+  }
 
   code = id.key()
   @attempts.retain((other, _) => other != code)

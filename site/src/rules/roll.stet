@@ -66,9 +66,9 @@ pub fn Roll.of(names: [Word], donors: [Seat], teachers: [Word], goggles: Size) -
 }
 
 // The roll for an accident that has already happened. It's none if no accident could do that.
-pub fn Roll.woken(pupils: [Pupil], teachers: [Word], goggles: Size) -> Roll? {
+pub fn Roll.woken(take pupils: List<Pupil>, take teachers: List<Word>, goggles: Size) -> Roll? {
   claim if result is some(roll) {
-    roll.pupils == pupils and roll.teachers == teachers and roll.goggles == goggles
+    roll.pupils == old pupils and roll.teachers == old teachers and roll.goggles == goggles
   }
 
   if not (2 <= pupils.size <= most_pupils) or teachers.size > most_teachers { return none }
@@ -81,8 +81,18 @@ pub fn Roll.woken(pupils: [Pupil], teachers: [Word], goggles: Size) -> Roll? {
 
   held = pupils.map(pupil => vowels_of(pupil.woke_as))
   own = pupils.map(pupil => vowels_of(pupil.name))
-  if held.sorted() != own.sorted() { return none }
+  if not is_rearranged(held, own) { return none }
+  prove held == pupils.map(pupil => vowels_of(pupil.woke_as))
+  prove own == pupils.map(pupil => vowels_of(pupil.name))
+  prove is_permutation(held, own)
+  prove is_permutation(pupils.map(pupil => vowels_of(pupil.woke_as)), own)
   Roll { pupils, teachers, goggles }
+}
+
+fn is_rearranged(held: [List<u8>], own: [List<u8>]) -> Bool {
+  claim if result { is_permutation(held, own) }
+
+  held.sorted() == own.sorted()
 }
 
 pub fn Roll.size(self) -> Int { @pupils.size + @teachers.size }
