@@ -47,13 +47,6 @@ pub proof fn key_names_its_design(class: HomeMade, other: ClassId) {
   require other is not :timetabled(number) or 1 <= number <= term.class_count
   claim (ClassId.made(class).key() == other.key())
     == (other is :made(made) and made.design == class.design)
-
-  code_names_its_class(:made(HomeMade { design: class.design }))
-  if other is :made(made) {
-    code_names_its_class(:made(HomeMade { design: made.design }))
-  } else {
-    code_names_its_class(other)
-  }
 }
 
 pub fn ClassId.period(self) -> Period? {

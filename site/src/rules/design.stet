@@ -91,6 +91,5 @@ pub fn Design.roll(self) -> Roll? {
   prove roll.pupils.map(pupil => vowels_of(pupil.woke_as))
     == @pupils.map(pupil => vowels_of(pupil.woke_as))
   prove @names().all_distinct(name => frame_of(name))
-  prove every name in @names() { is_listed(name) and clue_of(name) is not none }
   roll
 }

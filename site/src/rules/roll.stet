@@ -84,7 +84,6 @@ pub fn Roll.woken(take pupils: List<Pupil>, take teachers: List<Word>, goggles: 
   if not is_rearranged(held, own) { return none }
   prove held == pupils.map(pupil => vowels_of(pupil.woke_as))
   prove own == pupils.map(pupil => vowels_of(pupil.name))
-  prove is_permutation(held, own)
   prove is_permutation(pupils.map(pupil => vowels_of(pupil.woke_as)), own)
   Roll { pupils, teachers, goggles }
 }
