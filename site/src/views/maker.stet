@@ -17,14 +17,11 @@ pub view Maker() {
 
   // A verdict holds for just the design that it was given for, though the title may change.
   var checked: (Design, Verdict)? = none
-  live verdict: Verdict? = match @checked {
-    some((design, verdict)) if design == making.class.design => if making.class.title_length()
-        > longest_title {
-      :unfair
-    } else {
-      verdict
-    }
-    else => none
+  live is_title_too_long = making.class.title_length() > longest_title
+  live verdict: Verdict? = if @checked is some((design, given)) and design == making.class.design {
+    if @is_title_too_long { :unfair } else { given }
+  } else {
+    none
   }
 
   live is_playable = @verdict is some(:playable(_))
@@ -94,8 +91,7 @@ pub view Maker() {
           <p class="editing">
             "Keeping this replaces “"
             <bdi>{original.shown_title()}</bdi>
-            "”. Unless only the title "
-            "changes, its stars and attempt won't carry over."
+            "”. Unless only the title changes, its stars and attempt won't carry over."
           </p>
         }
         <TitleField/>
