@@ -21,7 +21,7 @@ It's written in Stet, whose pages are experimental. It has only been tried in Ch
 - **Up to 40 unfinished attempts are kept,** besides those at the 20 kept classes.
 - **The word list stays as it is.** Adding a word can change what shared links open, so a test forbids it.
 - **Finishing wipes out help,** so following the hints and then repeating them earns three stars.
-- **The search looks at up to 150,000 positions** for each answer. A class that needs more is too tangled
+- **The search looks at up to 100,000 positions** for each answer. A class that needs more is too tangled
   to check. It counts positions and not seconds, so it's the same on every device.
 
 ## The rules

@@ -9,7 +9,7 @@ const endless = 1_000
 
 // One answer may take this many positions. It's a count and not a time, so that a class that one
 // device can check opens on every other. Lowering it would break links that people have shared.
-pub const most_positions = 150_000
+pub const most_positions = 100_000
 
 // The positions that are left for one answer, which may take several searches.
 pub data Effort { left: Size = most_positions }

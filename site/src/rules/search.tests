@@ -168,4 +168,4 @@ test "no timetabled or surprise class is anywhere near too tangled" (level: Leve
 }
 
 // README.md gives this limit, and shared links rely on it.
-expect most_positions == 150_000
+expect most_positions == 100_000
