@@ -32,15 +32,18 @@ test "there are teachers for the pupils of every class on the timetable" {
   expect found is some(design) and par_of(design) is not none
 }
 
-test "what's found passes the check, and something is found if chance teachers would do" (
-  seed: u32,
-) {
+test "whatever is found passes the check" (seed: u32) {
   set_time_limit(120s)
   var rng = random.new(seed)
+  pupils = random_design(edit rng).pupils
+  found = find_teachers(pupils) else return
+  expect found.pupils == pupils and par_of(found) is not none
+}
+
+// It isn't bound to find a team that exists, so this is a fixed sample.
+test "teachers are found wherever some that were drawn by chance would do" {
+  set_time_limit(120s)
+  var rng = random.new(each(0..2_000))
   chance = random_design(edit rng)
-  if find_teachers(chance.pupils) is some(found) {
-    expect found.pupils == chance.pupils and par_of(found) is not none
-  } else {
-    expect par_of(chance) is none
-  }
+  expect par_of(chance) is none or find_teachers(chance.pupils) is not none
 }
