@@ -5,8 +5,9 @@ to BALL and PET, and wear each other's expressions. Get everyone back to the wor
 
 Pick two portraits to swap their vowels. Once one is picked, every other card says what that swap
 would make, or why the machine would refuse it. There are twelve classes on the timetable, and
-surprise classes that are made on the spot and can be shared by their address. Undo is free, and a
-hint costs a star. Progress is kept in the browser.
+surprise classes that are made on the spot and can be shared by their address. You can also make a
+class of your own, keep it and send it to a friend. Undo is free, and a hint costs a star. Progress is
+kept in the browser.
 
     stet run --watch    # serves it at http://127.0.0.1:8080
     stet prove          # proves the claims
@@ -22,7 +23,13 @@ It's written in Stet, whose pages are experimental. It has only been tried in Ch
 - **The word list stays as it is.** Adding a word can change what shared links open, so a test forbids it.
 - **Finishing wipes out help,** so following the hints and then repeating them earns three stars.
 - **The search looks at up to 100,000 positions** for each answer. A class that needs more is too tangled
-  to check. It counts positions and not seconds, so it's the same on every device.
+  to check. It counts positions and not seconds, so it's the same on every device. It takes about
+  half a second on a desktop. Timetabled and surprise classes need fewer than 5,000.
+- **Rarely, a position in a home-made class is too tangled too.** Hint then says so, and doesn't call it a
+  dead end. It still counts as help, and Rescue goes back to the last position with a known way home.
+- **"Find teachers" tries only the likeliest teams,** within that same limit, so it may miss one.
+- **A browser has no lock on its storage,** so of two tabs that save within a few milliseconds, one may
+  lose that save.
 
 ## The rules
 
@@ -64,6 +71,20 @@ pairs of goggles but no more than the teachers, and a title of up to 30 characte
 11. A kept class, its stars and its attempt are never lost to another class or another tab. An attempt
     at any other made class is treated as a surprise one is.
 
+Where that was silent, these were decided:
+
+- **Vowels travel together,** so "the same vowels" means the same groups: an IO can't come back as OI.
+- **A character is what a reader would count,** so an accented letter or an emoji is one. A title of
+  only spaces is blank.
+- **Keep takes the game with it:** an attempt that's under way, or the stars of one that's just finished.
+- **An edited class may be played first,** and Keep in the classroom still replaces the old one. If the
+  edit turns it into another kept class, that one keeps its stars and attempt, and takes the new title.
+- **Deleting a class deletes its stars and attempt.** Its links still work.
+- **The maker holds a new class until it's kept or cleared,** or the page is reloaded. Back returns to it.
+- **"Find teachers" gives as few as it can,** with goggles for each, in place of any that were typed.
+- **A link is scrambled, not secret.** It has a checksum, so that a damaged one opens no other class.
+- **While a card is picked,** the others' forecasts cover their "fits" line.
+
 ## What's proved
 
 These hold for every call that returns. It isn't proved that nothing panics, or that the search ends.
@@ -104,31 +125,52 @@ These hold for every call that returns. It isn't proved that nothing panics, or 
   there already. A finished game is left alone too, until its class has another attempt saved.
 - Recording a game drops no other class's attempt while fewer than 40 are kept. After that it drops
   one at most, and never one on the timetable. That it's the oldest is only tested.
-- The code in a link reads back as the level and seed, or the number, that it was written from.
+- The code in a link reads back as the number, the level and seed, or the whole home-made class and
+  title that it was written from.
+
+**Home-made classes**
+
+- One that passes the check, or that a link opens, keeps rules 5 and 6 and the limits on its size and
+  title. It's played with just the words, the accident and the goggles that it was given. That every
+  class which keeps the rules gets as far as the search is only tested.
+- Its progress is filed under a name that ignores its title, and that no other class has.
+- Keeping is refused just when 20 are kept and the class is neither one of them nor an edit of one. A
+  refusal changes nothing.
+- Keeping a class again changes only its title. Keeping an edited one removes the class that it was
+  edited from. Keeping, deleting or recording a game changes no other kept class, stars or attempt.
+- Recording a game at a kept class leaves the better of its stars and the best so far, and an attempt
+  that resumes as it was left.
+- "Find teachers" leaves the pupils as they are.
 
 ## What's checked as it runs
 
 Every route that the search finds is played through the proved machine, and the page panics unless
 that ends with everyone home. Given that check, it's proved that a class is offered only with a legal
-way home (rule 4), and that a hint is the first swap of one for as long as it's on show.
+way home (rule 4), wherever it came from, that the teachers who are found give one, and that a hint is
+the first swap of one for as long as it's on show.
 
 ## What's only tested
 
 - Which letters are vowels, and reading the word list. The proofs take both as given.
-- That the search finds a way home whenever there is one, and a shortest one. Par rests on that, and
-  so does "There's no way home from here". The search is compared with trying every order of swaps,
-  in every position of all twelve classes and of fifteen surprise classes, and from the middle of
-  generated ones.
+- That unless it gives up, the search finds a way home whenever there is one, and a shortest one. Par
+  rests on that, and so does "There's no way home". The search is compared with trying every order of
+  swaps, in every position of all twelve classes, of fifteen surprise classes and of small generated
+  home-made ones, and from the middle of larger ones. That it gives up only by saying so is tested too.
+- Which mistake the maker shows, and that it shows one just when a class is refused. That a damaged link
+  is turned away, that "Find teachers" usually succeeds, and how long anything takes.
 - That a Hint is on a shortest way home, that Rescue goes back no further than it must, and that
   "Dead end" is true. These are tried in all the twelve classes' unfinished positions.
 - That all twelve classes are offered, and that a seed gives a surprise class. The tests try a sample
-  of seeds. All 100,000 that the page draws from were tried once by hand, at each level.
+  of seeds. All 100,000 that the page draws from were tried by hand, at each level, and are the same
+  classes as before the search had a limit.
 - That a shared link still opens the same words. Eight classes are written out in
   [catalogue.tests](site/src/rules/catalogue.tests), and checksums cover 600 more and the word list.
-  If one of those fails, the change would alter links that people have shared.
+  If one of those fails, the change would alter links that people have shared. A home-made one is
+  written out in [sharing.tests](site/src/sharing.tests).
 - Which reason a refusal gives, and everything that the page does: that a button makes its move, that
-  a game is saved after each swap, that a tab catches up whenever another saves, and all that's
-  shown. Page tests play the whole term, and read back the cards, the counters, the tape and the
+  a game is saved after each swap, that a tab catches up whenever another saves, that a kept class's
+  attempt is saved with it, out of reach of the limit of 40, which class an edit replaces, that Delete
+  asks, and all that's shown, on a phone too. Page tests play the whole term, and read back the cards, the counters, the tape and the
   reports.
 
 The sounds are played in the tests, but nobody has listened to them. The word list was written by
@@ -140,9 +182,11 @@ hand with no dictionary to check it against, and leaves out rare words on purpos
 |-|-|
 | rules/ | Plain types and functions, with all the claims. Read spelling, roll, lab and lesson first |
 | art/ | The portraits, the faces and the machine, in SVG |
-| views/ | The page. classroom.stet holds the game that's being played |
+| views/ | The page. classroom.stet holds the game that's being played, and maker.stet the form |
+| saved.stet, making.stet | What's in the browser's storage, and the class that's being made or edited |
 
-It uses Stet's look, icons, dialog, shortcuts and tooltips. It leaves out widgets/toasts, because the
-machine's screen reports everything and its messages have to stay; extra/sortable, because a swap
+It uses Stet's look, icons, combobox, dialog, shortcuts, toasts and tooltips. Toasts are only for Keep and
+Copy link, since the machine's messages have to stay. It leaves out the combobox's MultiSelect, because
+each word needs its own mistake beside it; extra/sortable, because a swap
 moves vowels while the cards keep their places; and extra/undo, because its steps are private, so no
 claim could say what Undo brings back.
