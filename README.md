@@ -151,13 +151,15 @@ the first swap of one for as long as it's on show.
 
 ## What's only tested
 
-- Which letters are vowels, and reading the word list. The proofs take both as given.
+- Which letters are vowels, reading the word list and its clues, telling whether two names have the same
+  consonants, and counting a title's characters. The proofs take these as given.
 - That unless it gives up, the search finds a way home whenever there is one, and a shortest one. Par
   rests on that, and so does "There's no way home". The search is compared with trying every order of
   swaps, in every position of all twelve classes, of fifteen surprise classes and of small generated
   home-made ones, and from the middle of larger ones. That it gives up only by saying so is tested too.
 - Which mistake the maker shows, and that it shows one just when a class is refused. That a damaged link
-  is turned away, that "Find teachers" usually succeeds, and how long anything takes.
+  is turned away, and that "Find teachers" usually succeeds. Times were measured by hand: the slowest
+  answer took under a second, and about three with the processor slowed four times.
 - That a Hint is on a shortest way home, that Rescue goes back no further than it must, and that
   "Dead end" is true. These are tried in all the twelve classes' unfinished positions.
 - That all twelve classes are offered, and that a seed gives a surprise class. The tests try a sample
