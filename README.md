@@ -6,8 +6,8 @@ to BALL and PET, and wear each other's expressions. Get everyone back to the wor
 Pick two portraits to swap their vowels. Once one is picked, every other card says what that swap
 would make, or why the machine would refuse it. There are twelve classes on the timetable, and
 surprise classes that are made on the spot and can be shared by their address. You can also make a
-class of your own, keep it and send it to a friend. Undo is free, and a hint costs a star. Progress is
-kept in the browser.
+class of your own, keep it and send it to a friend. Undo is free, and so is crossing out one swap on
+the tape. A hint costs a star. Progress is kept in the browser.
 
     stet run --watch    # serves it at http://127.0.0.1:8080
     stet prove          # proves the claims
@@ -52,6 +52,24 @@ Where [the brief](SPEC.md) was silent, these were decided:
   lose their pick and their Redo. When one finishes the class, the others start afresh.
 - **Up to 40 unfinished attempts are kept.** Past that, the oldest at a surprise class is forgotten,
   along with its help. One on the timetable never is.
+
+### Crossing out a swap
+
+Until the class is finished, each swap under "Pairs handled" has a "Cross out" button. The accident has none.
+
+- **A swap that's crossed out never happened.** Its pair is free again, and a teacher who is left with no
+  swap hands back their goggles. The others stay, between the same bodies and in the same order, and the
+  class is just as if only they had been made. If that leaves everyone home, it's finished.
+- **It ends any pick or hint, and leaves nothing to redo.** Undo then takes back the last swap that's left.
+- **It's free.** It isn't help, and doesn't wipe out earlier help.
+
+The ticket didn't say what happens if the swaps that are left couldn't have been played. This was decided:
+
+- **The machine refuses to cross out a swap that a later one needs,** and says which. Without it, the later
+  swap would make a word that isn't listed (rule 2), or be between two bodies with the same vowels.
+- **It refuses too if everyone would be home before the last swap that's left,** since no swap can follow
+  the finish. Crossing out the later swaps first gets round either refusal.
+- **A refusal changes only the machine's message.** The pick, the hint and Redo all stay.
 
 ### Classes of your own
 
