@@ -12,11 +12,16 @@ pub type News =
   | swapped(Pair)
   | refused(Pair, Refusal)
   | went_back(swaps: Int)
+  | crossed_out(words: (Word, Word))
+  | not_crossed_out(Snag)
   | hinted
   | no_way_home
   | too_tangled
 
-pub data Entry { before: (Word, Word), after: (Word, Word) }
+// Why the other swaps couldn't have been made without the one that was to be crossed out.
+pub type Snag = needed_by(later: Pair, Refusal) | home_too_soon
+
+pub data Entry { key pair: Pair, before: (Word, Word), after: (Word, Word) }
 
 pub type Game {
   pub readonly lesson: Lesson,
@@ -86,7 +91,7 @@ pub fn Game.resume(lesson: Lesson, swaps: [Pair], had_help: Bool) -> Game {
 }
 
 // Everything that a player can do.
-pub type Move = pick(Seat) | put_back | undo | redo | start_again | hint | rescue
+pub type Move = pick(Seat) | put_back | undo | redo | cross_out(Pair) | start_again | hint | rescue
 
 pub fn Game.play(edit self, move: Move) {
   spec was = old self
@@ -97,7 +102,7 @@ pub fn Game.play(edit self, move: Move) {
     if move == :start_again { @line().is_empty() } else { identical(@lab, was.lab) }
   }
 
-  // Only a second pick makes a new swap, and that ends what could be redone.
+  // Only a second pick makes a new swap. That ends what could be redone, and so does crossing out.
   claim if not was.lab.is_solved() {
     match move {
       :pick(seat) => if was.pair_taken(seat) is some(pair) {
@@ -108,6 +113,14 @@ pub fn Game.play(edit self, move: Move) {
       :put_back | :hint => @is_at(made, was)
       :undo => @is_at(max(made - 1, 0), was)
       :redo => @is_at(min(made + 1, was.line().size), was)
+      :cross_out(pair) => if was.can_cross_out(pair) {
+        @lab.swaps == was.swaps_without(pair)
+          and @line() == @lab.swaps
+          and @picked is none
+          and @hint is none
+      } else {
+        identical(self, Game { ..was, news: @news })
+      }
       :start_again => @is_at(0, was)
       :rescue => @lab.swaps.size <= made and @is_at(@lab.swaps.size, was)
     }
@@ -137,6 +150,7 @@ pub fn Game.play(edit self, move: Move) {
     :put_back => @put_back()
     :undo => @go_back(1)
     :redo => @redo()
+    :cross_out(pair) => @cross_out(pair)
     :start_again => if @lab.is_solved() { self = Game(@lesson) } else { @go_back(@lab.swaps.size) }
     :hint => @ask_for_hint()
     :rescue => @rescue()
@@ -152,6 +166,17 @@ spec fn Game.is_at(self, count: Int, was: Game) -> Bool {
 spec fn Game.pair_taken(self, seat: Seat) -> Pair? {
   pair = try Pair.between(try @picked, seat)
   if pair.second < @lab.words.size and @lab.allows(pair) { pair } else { none }
+}
+
+spec fn Game.swaps_without(self, pair: Pair) -> [Pair] { @lab.swaps.filter(other => other != pair) }
+
+// The swap is on the tape, and a player could have made just the others: the machine takes each in
+// turn, and the class isn't over before the last.
+spec fn Game.can_cross_out(self, pair: Pair) -> Bool {
+  others = @swaps_without(pair)
+  @lab.swaps.has(pair)
+    and @lesson.start().replayed(others) is not none
+    and every count in 0..others.size { not @lesson.start().is_led_home_by(others[..count]) }
 }
 
 // Picks a body, puts it back if it was picked already, or offers the machine a pair.
@@ -220,6 +245,30 @@ fn Game.redo(edit self) {
   @arrive(made + 1, :swapped(@timeline[made + 1].swaps[made]))
 }
 
+// Plays the other swaps again from the accident, since they may now make different words.
+fn Game.cross_out(edit self, pair: Pair) {
+  if @lab.is_solved() { return }
+  place = @lab.swaps.find(pair) else return
+  others = @lab.swaps.filter(other => other != pair)
+  var game = Game(@lesson)
+  game.had_help = @had_help
+  for other in others {
+    if game.lab.is_solved() {
+      @news = :not_crossed_out(:home_too_soon)
+      return
+    }
+
+    game.offer(other)
+    if game.news is :refused(_, refusal) {
+      @news = :not_crossed_out(:needed_by(other, refusal))
+      return
+    }
+  }
+
+  game.news = :crossed_out(@timeline[place].words_of(pair))
+  self = game
+}
+
 fn Game.ask_for_hint(edit self) {
   if @lab.is_solved() { return }
   @had_help = true
@@ -279,7 +328,7 @@ pub fn Game.log(self) -> List<Entry> {
   for pair in @lab.swaps {
     before = lab.words_of(pair)
     lab.swap(pair) catch _ { panic("the machine took this pair before") }
-    entries.push(Entry { before, after: lab.words_of(pair) })
+    entries.push(Entry { pair, before, after: lab.words_of(pair) })
   }
 
   entries

@@ -45,6 +45,7 @@ test "a finished game stays finished" {
   finished = game
   game.pick(0)
   game.go_back(1)
+  game.cross_out(pair(1, 2))
   game.ask_for_hint()
   game.rescue()
   expect game == finished and game.stars() == 3
@@ -102,6 +103,74 @@ test "a save that was edited to go on past the finish stays finished once it's u
   expect game.lab.words == ["BALL", "PAT", "TEN", "BEG"]
   game.play(:undo)
   expect game.lab.is_solved() and not game.can_redo()
+}
+
+test "crossing out frees the pair and the goggles, and the other swaps make new words" {
+  var game = game_with(["TIN", "BOG"], 2)
+  game.pick_all([0, 2, 0, 3])
+  game.play(:cross_out(pair(0, 2)))
+  expect game.lab.words == ["BOLL", "PET", "TIN", "BAG"] and game.lab.drafted == [3]
+  expect game.news == :crossed_out(("BALL", "TIN")) and not game.can_redo()
+  game.pick_all([0, 2])
+  expect game.lab.swaps == [pair(0, 3), pair(0, 2)]
+}
+
+test "a swap that isn't on the tape can't be crossed out, even if Redo could bring it back" {
+  var game = game_with(["TIN", "BOG"], 2)
+  game.pick_all([0, 2, 0, 3])
+  game.play(:undo)
+  before = game
+  game.play(:cross_out(each(pair(0, 3), pair(0, 1), pair(0, 9))))
+  expect game == before
+}
+
+test "a swap that a later one needs isn't crossed out, and the pick, the hint and Redo stay" {
+  var game = game_with(["BAG", "CUP", "TEN"], 3)
+  game.pick_all([1, 2, 1, 3, 0, 2])
+  for move in [Move.undo, :hint, :pick(0)] { game.play(move) }
+  before = game
+  expect before.lab.swaps.size == 2 and before.hint is not none and before.can_redo()
+
+  // PET has to be rid of its E before it meets CUP.
+  game.play(:cross_out(pair(1, 2)))
+  expect game == Game { ..before, news: :not_crossed_out(:needed_by(pair(1, 3), :unlisted("CEP"))) }
+}
+
+test "a swap isn't crossed out if a later one would then change nothing" {
+  var game = game_with(["TEN", "BIG"], 2)
+  game.pick_all([1, 3, 1, 2])
+  before = game
+  game.play(:cross_out(pair(1, 3)))
+  expect game == Game { ..before, news: :not_crossed_out(:needed_by(pair(1, 2), :same_vowels)) }
+}
+
+test "a swap isn't crossed out if the others would go on past the finish" {
+  var game = game_with(["TEN", "BIG", "HOT"], 3)
+  game.pick_all([3, 4, 0, 2, 1, 2, 0, 3])
+  before = game
+  game.play(:cross_out(pair(3, 4)))
+  expect game == Game { ..before, news: :not_crossed_out(:home_too_soon) }
+
+  for unwanted in [pair(0, 3), pair(3, 4)] { game.play(:cross_out(unwanted)) }
+  expect game.stars() == 3
+}
+
+test "any swap in any position can be crossed out just when the others can be played by hand" {
+  set_time_limit(120s)
+  lesson = timetabled(each(1..=term.class_count))
+  for lab in Survey(lesson.start()).labs.filter(lab => not lab.is_solved()) {
+    game = Game.resume(lesson, lab.swaps, false)
+    for at, unwanted in lab.swaps {
+      others = lab.swaps[..at] + lab.swaps[at + 1..]
+      var crossed = copy game, by_hand = Game(lesson)
+      crossed.play(:cross_out(unwanted))
+      for other in others { by_hand.pick_all([other.first, other.second]) }
+
+      is_playable = by_hand.lab.swaps == others
+      expect (crossed.news is :crossed_out(_)) == is_playable
+      expect crossed == Game { ..(if is_playable { by_hand } else { game }), news: crossed.news }
+    }
+  }
 }
 
 type Step = swap(u8, u8) | undo | redo | hint
@@ -183,6 +252,17 @@ fn Model.undo(edit self) {
   if @swaps.pop() is some(last) { @undone.push(last) }
 }
 
+fn Model.cross_out(edit self, unwanted: Pair) {
+  var again = Model { lesson: @lesson, had_help: @had_help }
+  for swap in @swaps {
+    if swap == unwanted { continue }
+    if again.lab().is_solved() or again.lab().after([swap]) is none { return }
+    again.swap(swap)
+  }
+
+  self = again
+}
+
 fn Model.press(edit self, button: Move) {
   if @lab().is_solved() {
     if button == :start_again { self = Model { lesson: @lesson } }
@@ -192,6 +272,7 @@ fn Model.press(edit self, button: Move) {
   match button {
     :undo => @undo()
     :redo => if @undone.pop() is some(next) { @swaps.push(next) }
+    :cross_out(unwanted) => @cross_out(unwanted)
     :start_again => while not @swaps.is_empty() { @undo() }
     :hint => @had_help = true
     :rescue => while search.shortest_way_home(@lab()) is none {
@@ -203,7 +284,7 @@ fn Model.press(edit self, button: Move) {
 }
 
 // A stray swap is any that the machine takes, and a wise one is on a shortest way home.
-type Turn = stray(u8) | wise | undo | redo | start_again | hint | rescue | reload
+type Turn = stray(u8) | wise | undo | redo | cross_out(u8) | start_again | hint | rescue | reload
 type Turns = List<Turn> where it.size <= 30
 
 test "a game agrees with a plain list of swaps" (class: u8, turns: Turns) {
@@ -225,6 +306,9 @@ test "a game agrees with a plain list of swaps" (class: u8, turns: Turns) {
       }
       :undo => press_in_both(edit game, edit model, :undo)
       :redo => press_in_both(edit game, edit model, :redo)
+      :cross_out(choice) => if not lab.swaps.is_empty() {
+        press_in_both(edit game, edit model, :cross_out(lab.swaps[Int(choice) % lab.swaps.size]))
+      }
       :start_again => press_in_both(edit game, edit model, :start_again)
       :hint => press_in_both(edit game, edit model, :hint)
       :rescue => press_in_both(edit game, edit model, :rescue)
