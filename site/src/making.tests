@@ -1,6 +1,6 @@
 import json
 import test_tabs { BrowserTab, css, open_tab, wait }
-import ./playing { ask, copied_link, counters, enter, fill, link_to, go_to_maker, pick, words }
+import ./playing { ask, copied_link, counters, cross_out, enter, fill, link_to, go_to_maker, pick, screen, tape, words }
 import ./rules/samples { designed }
 import ./rules/shelf { Kept, Shelf }
 import ./rules/words as word_list
@@ -61,6 +61,27 @@ test "keeping a class in the middle of a game keeps the game, its help and its s
   expect words(tab) == "CAT HOT BIG PUP"
   tab.reload()
   expect my_classes(tab) == ["Pets, par 5, 2 stars"] and words(tab) == "COT HAT BIG PUP"
+}
+
+test "a crossing out that gets everyone home finishes the class, with par judged on what's left" {
+  set_time_limit(120s)
+  tab = open_tab("/?make")
+  fill(tab, "CAT HOT", "COT HAT", "BAG PIN PUP", goggles: 3)
+  tab.type("Title", "Pets")
+  _ = ask(tab)
+  tab.click("Keep")
+  tab.click("Play")
+  pick(tab, "PIN PUP COT BAG HAT BOG")
+  expect tab.count(css(".tape button")) == 3
+  cross_out(tab, 1)
+  expect words(tab) == "CAT HOT BAG PIN PUP" and counters(tab) == ["5/5", "2", "2"]
+  expect screen(tab)
+    == "I've crossed out the swap of PIN and PUP. Everyone is back in the right body!"
+  expect tape(tab).size == 2 and tab.count(css(".tape button")) == 0
+  wait(2s)
+  expect tab.is_visible("2 swaps, the fewest possible") and tab.count(css(".marks .earned")) == 3
+  tab.click("Close")
+  expect my_classes(tab) == ["Pets, par 2, 3 stars"]
 }
 
 test "an attempt at a kept class outlasts 41 surprise classes, and one that isn't kept doesn't" {

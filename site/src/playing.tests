@@ -13,6 +13,13 @@ pub fn words(tab: BrowserTab) -> Text { tab.texts(css(".word")).join(" ") }
 
 pub fn screen(tab: BrowserTab) -> Text { tab.texts(css(".screen")).join(" ") }
 
+pub fn tape(tab: BrowserTab) -> List<Text> { tab.texts(css(".tape .swap")) }
+
+// The swaps on the tape are numbered from 1.
+pub fn cross_out(tab: BrowserTab, number: Int) {
+  tab.click(css(".tape li:nth-child({number}) button"))
+}
+
 // How many are home, the swaps so far, and par.
 pub fn counters(tab: BrowserTab) -> List<Text> { tab.texts(css(".counters dd")) }
 

@@ -88,7 +88,7 @@ pub view Classroom(id: ClassId, period: Period) {
       <Board game={@game} flying={@flying} on.pick={play(:pick(value))}/>
       <div class="bench">
         <Machine game={@game} tip={period.tip} on.move={play(value)} on.next={go_on()}/>
-        <Tape game={@game}/>
+        <Tape game={@game} on.cross_out={play(:cross_out(value))}/>
       </div>
       if @flying is some(pair) {
         <Flight key={@game.lab.swaps.size} lab={@game.lab} pair={pair}/>

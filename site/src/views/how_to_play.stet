@@ -45,6 +45,10 @@ pub view HowToPlay(on.close) {
       "par, and a third for using no Hint or Rescue. Undo is free, and so is Names, which answers "
       "the clues."
     </p>
+    <p>
+      "Cross out, on the tape, is free too. It takes back just that swap, and the others stay. The "
+      "machine refuses if they couldn't have been made without it."
+    </p>
     <shortcuts.Sheet class="wide-only" commands={keys.commands}/>
   </Notice>
 }

@@ -14,6 +14,7 @@ table Help | label: Str | icon: icons.Drawing | move: Move? {
 
 pub view Machine(game: Game, tip: Str, on.move: Move, on.next) {
   live is_lost = game.is_stuck() or game.news is :no_way_home | :too_tangled
+  live has_refused = game.news is :refused(_, _) | :not_crossed_out(_)
   live help: Help = if game.lab.is_solved() { :next } else if @is_lost { :rescue } else { :hint }
   live jars = in_jars(game)
 
@@ -26,7 +27,7 @@ pub view Machine(game: Game, tip: Str, on.move: Move, on.next) {
   <section class="machine" aria-label="The machine">
     <div class="top"><Apparatus left={@jars.0} right={@jars.1}/></div>
     <div class="cabinet" tabindex="-1">
-      <p class="screen" class.alarm={@is_lost or game.news is :refused(_, _)} role="status">
+      <p class="screen" class.alarm={@is_lost or @has_refused} role="status">
         {readout(game, tip)}
       </p>
       <Counters game={game}/>

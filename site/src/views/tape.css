@@ -1,6 +1,7 @@
 .tape {
   margin-inline: 0.7rem;
   padding: 0.7rem 0.5rem 1.1rem;
+  outline: none;
   background: linear-gradient(rgb(0 0 0 / 0.14), transparent 0.6rem), white;
   font: 0.75rem / 1.6 ui-monospace, Menlo, Consolas, monospace;
   /* The bottom edge is torn off. */
@@ -31,11 +32,29 @@ ol {
 }
 
 li {
+  display: flex;
+  align-items: center;
+  gap: 0.2rem;
   margin: 0;
+  padding-block: 0.15rem;
   border-top: 1px dashed #d5cdbd;
   text-align: center;
 }
 
+.swap {
+  flex: 1;
+}
+
 li span {
   white-space: nowrap;
+}
+
+button {
+  flex: none;
+  height: auto;
+  min-height: 1.5rem;
+  padding: 0 0.35rem;
+  border-radius: 0.35rem;
+  color: var(--wrong);
+  font: 600 0.68rem / 1.15 var(--font-sans);
 }

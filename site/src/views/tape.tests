@@ -1,0 +1,114 @@
+import test_tabs { css, open_tab, wait }
+import ../playing { counters, cross_out, link_to, pick, screen, tape, words }
+import ../rules/samples { designed }
+
+with test_tabs
+
+test "a swap that's crossed out goes, and the others make new words" {
+  tab = open_tab("/?class=2")
+  expect tab.count(css(".tape button")) == 0
+  pick(tab, "DIG MOSS BOT MISS CHAMP MOSS")
+  expect tab.texts(css(".tape button")) == ["Cross out", "Cross out", "Cross out"]
+  tab.click("Cross out swap 2, BOT and MISS")
+  expect tape(tab) == ["DIG MOSS → DOG MISS", "CHAMP MISS → CHIMP MASS"]
+  expect words(tab) == "CHIMP DOG BOT CUT MASS" and counters(tab) == ["3/5", "2", "3"]
+  expect screen(tab) == "I've crossed out the swap of BOT and MISS. Pick two to swap."
+  expect tab.is_visible("Cross out swap 2, CHAMP and MISS")
+  pick(tab, "BOT MASS")
+  wait(2s)
+  expect tab.count(css(".marks .earned")) == 3 and tab.count(css(".tape button")) == 0
+}
+
+test "a teacher whose only swap is crossed out hands back the goggles" {
+  tab = open_tab("/?class=2")
+  pick(tab, "CHAMP CUT")
+  expect tab.is_visible("no goggles left")
+  cross_out(tab, 1)
+  expect words(tab) == "CHAMP DIG BOT CUT MOSS" and tab.is_visible("goggles for 1 more")
+  expect tab.is_disabled("Undo") and tab.is_disabled("Redo")
+  pick(tab, "DIG MOSS")
+  expect tape(tab) == ["DIG MOSS → DOG MISS"]
+}
+
+test "a crossing out shows in another tab and after a reload, and Undo takes the last swap left" {
+  (tab, other) = (open_tab("/?class=3"), open_tab("/?class=3"))
+  pick(tab, "BEG MISS BIG FLOCK PAN MESS")
+  cross_out(tab, 1)
+  if each(false, true) { tab.reload() }
+  for either in [tab, other] {
+    expect tape(either) == ["BEG FLOCK → BOG FLECK", "PAN MISS → PIN MASS"]
+    expect words(either) == "BOG PIN MASS FLECK"
+  }
+
+  tab.click("Undo")
+  expect words(tab) == "BOG PAN MISS FLECK"
+  tab.click("Redo")
+  expect words(tab) == "BOG PIN MASS FLECK"
+}
+
+test "crossing out ends the pick and Redo, and earlier help still counts" {
+  tab = open_tab("/?class=3")
+  tab.click("Hint")
+  pick(tab, "BEG MISS BIG FLOCK PAN MESS")
+  tab.click("Undo")
+  pick(tab, "PAN")
+  cross_out(tab, 1)
+  expect words(tab) == "BOG PAN MISS FLECK" and tab.is_disabled("Redo")
+  expect tab.count(css("[aria-pressed=true].body")) == 0
+  pick(tab, "PAN MISS BOG MASS PIN FLECK MOSS FLICK")
+  wait(2s)
+  expect tab.count(css(".marks .earned")) == 2 and tab.is_visible("The machine helped")
+}
+
+test "crossing out ends a hint" {
+  tab = open_tab("/?class=3")
+  pick(tab, "PAN MISS BEG FLOCK")
+  tab.click("Hint")
+  expect tab.count(css(".is-hinted")) == 2
+  cross_out(tab, 1)
+  expect tab.count(css(".is-hinted")) == 0
+}
+
+test "the machine names the swap that was crossed out at a dead end too" {
+  tab = open_tab("/?class=2")
+  pick(tab, "BOT CUT CHAMP COT")
+  cross_out(tab, 2)
+  expect screen(tab)
+    == "I've crossed out the swap of CHAMP and COT. "
+      + "Dead end. BUT isn't home, and has nobody left to swap with."
+}
+
+test "the machine says why a swap can't be crossed out, and the attempt stays as it was" {
+  (teachers, swaps, why) = each(
+    (
+      "BAG CUP",
+      "PET BAG PAT CUP",
+      "the one between PAT and CUP would make CEP, which isn't in my list of words.",
+    ),
+    (
+      "TEN BIG",
+      "PET BIG PIT TEN",
+      "the one between PIT and TEN would change nothing, as they'd have the same vowels.",
+    ),
+    (
+      "TEN BIG HOT",
+      "BIG HOT BALL TEN PET TAN BELL BOG",
+      "everyone would be home before the tape ends.",
+    ),
+  )
+
+  tab = open_tab(link_to(designed("BELL PAT", "BALL PET", teachers, teachers.words().list().size)))
+  pick(tab, swaps)
+  before = (words(tab), tape(tab))
+  cross_out(tab, 1)
+  expect tab.texts(css(".screen.alarm")) == ["Refused. Without that swap, {why}"]
+  expect (words(tab), tape(tab)) == before
+  tab.reload()
+  expect (words(tab), tape(tab)) == before
+}
+
+test "the Rules tell of crossing out" {
+  tab = open_tab("/")
+  tab.click("Rules")
+  expect tab.has_text(css("dialog"), "Cross out, on the tape, is free too.")
+}
