@@ -1,6 +1,6 @@
 import random { Rng }
 import test_tabs { BrowserTab, css, open_tab, wait }
-import ./playing { pick, words }
+import ./playing { cross_out, pick, words }
 import ./rules/game { Move }
 import ./rules/samples { timetabled }
 
@@ -60,11 +60,16 @@ test "two tabs on one class play one game between them" {
 
 // Does something in the tab, and the same in the game that both tabs should be showing.
 fn take_turn(tab: BrowserTab, edit game: Game, edit rng: Rng) {
-  match rng.below(8) {
+  match rng.below(9) {
     0 => if game.can_undo() { press(tab, "Undo", :undo, edit game) }
     1 => if game.can_undo() { press(tab, "Restart", :start_again, edit game) }
     2 => if tab.is_visible("Hint") { press(tab, "Hint", :hint, edit game) }
     3 => tab.reload()
+    4 => if game.can_undo() {
+      at = rng.below(game.lab.swaps.size)
+      cross_out(tab, at + 1)
+      game.play(:cross_out(game.lab.swaps[at]))
+    }
     else => {
       fair = game.lab.pairs().filter(pair => game.lab.after([pair]) is not none)
       pair = rng.choice(fair) else return

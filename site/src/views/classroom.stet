@@ -1,5 +1,6 @@
 // One class being played.
 import icons
+import page { Window }
 import widgets/shortcuts
 import ../going
 import ../keys
@@ -34,6 +35,12 @@ pub view Classroom(id: ClassId, period: Period) {
     if has_moved or @game.had_help != before.had_help { saved.record(id, @game) }
     if has_moved { show_move() }
     if saved.settings.has_sound and @game != before { sound.announce(@game) }
+  }
+
+  // Reaching down the tape can scroll the machine's answer out of sight, and it may be a refusal.
+  fn cross_out(pair: Pair) {
+    play(:cross_out(pair))
+    Window.scroll_into_view("screen")
   }
 
   fn go_on() {
@@ -88,7 +95,7 @@ pub view Classroom(id: ClassId, period: Period) {
       <Board game={@game} flying={@flying} on.pick={play(:pick(value))}/>
       <div class="bench">
         <Machine game={@game} tip={period.tip} on.move={play(value)} on.next={go_on()}/>
-        <Tape game={@game} on.cross_out={play(:cross_out(value))}/>
+        <Tape game={@game} on.cross_out={cross_out(value)}/>
       </div>
       if @flying is some(pair) {
         <Flight key={@game.lab.swaps.size} lab={@game.lab} pair={pair}/>

@@ -27,7 +27,7 @@ pub view Machine(game: Game, tip: Str, on.move: Move, on.next) {
   <section class="machine" aria-label="The machine">
     <div class="top"><Apparatus left={@jars.0} right={@jars.1}/></div>
     <div class="cabinet" tabindex="-1">
-      <p class="screen" class.alarm={@is_lost or @has_refused} role="status">
+      <p id="screen" class="screen" class.alarm={@is_lost or @has_refused} role="status">
         {readout(game, tip)}
       </p>
       <Counters game={game}/>

@@ -51,10 +51,35 @@ li span {
 
 button {
   flex: none;
+  width: 2.75rem;
   height: auto;
-  min-height: 1.5rem;
-  padding: 0 0.35rem;
+  min-height: 1.6rem;
+  padding: 0;
   border-radius: 0.35rem;
   color: var(--wrong);
-  font: 600 0.68rem / 1.15 var(--font-sans);
+  font: 600 0.68rem / 1 var(--font-sans);
+  white-space: normal;
+}
+
+@media (max-width: 60rem) {
+  button {
+    min-height: 2.75rem;
+  }
+}
+
+/* On a phone that's turned sideways the tape is narrow, so long words go one above the other. */
+@media (min-width: 34rem) and (max-width: 60rem) and (max-height: 32rem) {
+  .tape {
+    margin-inline: 0.2rem;
+    padding-inline: 0.2rem;
+  }
+
+  .swap {
+    font-size: 0.68rem;
+  }
+
+  li span {
+    display: inline-block;
+    white-space: normal;
+  }
 }

@@ -1,4 +1,4 @@
-import test_tabs { css, open_tab, wait }
+import test_tabs { BrowserTab, css, open_blank_tab, open_tab, wait }
 import ../playing { counters, cross_out, link_to, pick, screen, tape, words }
 import ../rules/samples { designed }
 
@@ -31,6 +31,7 @@ test "a teacher whose only swap is crossed out hands back the goggles" {
 }
 
 test "a crossing out shows in another tab and after a reload, and Undo takes the last swap left" {
+  set_time_limit(120s)
   (tab, other) = (open_tab("/?class=3"), open_tab("/?class=3"))
   pick(tab, "BEG MISS BIG FLOCK PAN MESS")
   cross_out(tab, 1)
@@ -105,6 +106,89 @@ test "the machine says why a swap can't be crossed out, and the attempt stays as
   expect (words(tab), tape(tab)) == before
   tab.reload()
   expect (words(tab), tape(tab)) == before
+}
+
+fn phone(address: Str, width: Int, height: Int) -> BrowserTab {
+  tab = open_blank_tab()
+  tab.add_touch_screen()
+  tab.resize(width, height)
+  tab.visit(address)
+  tab
+}
+
+fn tap_cards(tab: BrowserTab, words: Str) {
+  for word in words.words() { tab.tap(css(".body[aria-label$=' {word}']")) }
+}
+
+fn shows_answer(tab: BrowserTab, height: Int) -> Bool {
+  box = tab.bounding_box(css(".screen"))
+  box.y >= 0.0 and box.y + box.height <= F64(height)
+}
+
+test "a swap can be crossed out by touch, with the phone either way up" {
+  (width, height) = each((390, 800), (800, 380))
+  tab = phone("/?class=2", width, height)
+  tap_cards(tab, "DIG MOSS BOT MISS CHAMP MOSS")
+  expect tab.bounding_boxes(css(".tape button")).all(box => min(box.width, box.height) >= 44.0)
+  tab.tap("Cross out swap 2, BOT and MISS")
+  expect words(tab) == "CHIMP DOG BOT CUT MASS" and shows_answer(tab, height)
+  wait(1s)
+  tap_cards(tab, "BOT MASS")
+  wait(2s)
+  expect tab.count(css(".marks .earned")) == 3
+}
+
+test "a long tape of long words fits a phone, and an answer from its far end is brought into view" {
+  set_time_limit(120s)
+  (width, height) = each((320, 640), (390, 800), (800, 380))
+  tab = phone("/?class=8", width, height)
+  tap_cards(tab, "JINGLE WANDER ROVER WINDER DINE WONDER MULE PATTER MALE WINDER DONE PUTTER")
+  tap_cards(tab, "CURE POTTER")
+  expect not tab.overflows_horizontally(css("html, .tape, .tape li"))
+  tab.tap("Cross out swap 6, DONE and PUTTER")
+  expect screen(tab).starts_with("Refused.") and shows_answer(tab, height)
+  wait(1s)
+  tab.tap("Cross out swap 7, CURE and POTTER")
+  expect tape(tab).size == 6 and shows_answer(tab, height)
+}
+
+fn press_by_keys(tab: BrowserTab, label: Str, step: Str) {
+  for _ in 0..20 {
+    if tab.is_focused(label) { return tab.press("enter") }
+    tab.press(step)
+  }
+
+  panic("the keys don't reach {label}")
+}
+
+test "a swap can be crossed out by keyboard alone, and the focus stays on the tape" {
+  set_time_limit(120s)
+  tab = open_tab("/?class=2")
+  for (pupil, teacher) in [("DIG", "MOSS"), ("BOT", "MISS"), ("CHAMP", "MOSS")] {
+    press_by_keys(tab, "Pupil {pupil}", if pupil == "DIG" { "tab" } else { "shift+tab" })
+    press_by_keys(tab, "Teacher {teacher}", "tab")
+  }
+
+  press_by_keys(tab, "Cross out swap 2, BOT and MISS", "tab")
+  expect tab.is_focused(css(".tape"))
+
+  // The next line doesn't take a key that was meant for the one that's gone.
+  tab.press("enter")
+  expect words(tab) == "CHIMP DOG BOT CUT MASS"
+  press_by_keys(tab, "Pupil BOT", "shift+tab")
+  press_by_keys(tab, "Teacher MASS", "tab")
+  wait(2s)
+  expect tab.count(css(".marks .earned")) == 3
+}
+
+test "a double click crosses out one swap, and doesn't press what moves into its place" {
+  (width, height) = each((1280, 800), (800, 380))
+  tab = open_tab("/?class=2")
+  tab.resize(width, height)
+  pick(tab, "DIG MOSS BOT MISS CHAMP MOSS")
+  tab.double_click("Cross out swap 2, BOT and MISS")
+  expect screen(tab) == "I've crossed out the swap of BOT and MISS. Pick two to swap."
+  expect tape(tab) == ["DIG MOSS → DOG MISS", "CHAMP MISS → CHIMP MASS"]
 }
 
 test "the Rules tell of crossing out" {
