@@ -1,6 +1,9 @@
 import json
 import test_tabs { BrowserTab, css, open_tab, wait }
-import ./playing { ask, copied_link, counters, cross_out, enter, fill, link_to, go_to_maker, pick, screen, tape, words }
+import ./playing {
+  ask, copied_link, counters, cross_out, enter, fill, link_to, go_to_maker, pick, screen, tape,
+  words,
+}
 import ./rules/samples { designed }
 import ./rules/shelf { Kept, Shelf }
 import ./rules/words as word_list

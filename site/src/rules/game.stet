@@ -113,17 +113,17 @@ pub fn Game.play(edit self, move: Move) {
       :put_back | :hint => @is_at(made, was)
       :undo => @is_at(max(made - 1, 0), was)
       :redo => @is_at(min(made + 1, was.line().size), was)
-      :cross_out(pair) => if was.can_cross_out(pair) {
-        @lab.swaps == was.swaps_without(pair)
-          and @line() == @lab.swaps
-          and @picked is none
-          and @hint is none
-      } else {
-        identical(self, Game { ..was, news: @news })
-      }
+      :cross_out(pair) => @follows_crossing_out(pair, was)
       :start_again => @is_at(0, was)
       :rescue => @lab.swaps.size <= made and @is_at(@lab.swaps.size, was)
     }
+  }
+
+  // Whether or not it's refused, crossing out never costs the player another swap, or leaves them
+  // with an attempt that a reload would throw away.
+  claim if move is :cross_out(pair) {
+    every other in was.lab.swaps { other == pair or @lab.swaps.has(other) }
+      and identical(Game.resume(@lesson, @lab.swaps, @had_help).lab, @lab)
   }
 
   // Nobody is swapped who wasn't chosen for it: only the player picks, and a pick ends when it's
@@ -174,9 +174,20 @@ spec fn Game.swaps_without(self, pair: Pair) -> [Pair] { @lab.swaps.filter(other
 // turn, and the class isn't over before the last.
 spec fn Game.can_cross_out(self, pair: Pair) -> Bool {
   others = @swaps_without(pair)
-  @lab.swaps.has(pair)
+  not @lab.is_solved()
+    and @lab.swaps.has(pair)
     and @lesson.start().replayed(others) is not none
     and every count in 0..others.size { not @lesson.start().is_led_home_by(others[..count]) }
+}
+
+// Just that swap has gone since `was`, or else nothing has changed but the news.
+spec fn Game.follows_crossing_out(self, pair: Pair, was: Game) -> Bool {
+  if not was.can_cross_out(pair) { return identical(self, Game { ..was, news: @news }) }
+  @lab.swaps == was.swaps_without(pair)
+    and @line() == @lab.swaps
+    and @picked is none
+    and @hint is none
+    and @had_help == was.had_help
 }
 
 // Picks a body, puts it back if it was picked already, or offers the machine a pair.
@@ -247,12 +258,21 @@ fn Game.redo(edit self) {
 
 // Plays the other swaps again from the accident, since they may now make different words.
 fn Game.cross_out(edit self, pair: Pair) {
+  claim @follows_crossing_out(pair, old self)
+
   if @lab.is_solved() { return }
   place = @lab.swaps.find(pair) else return
   others = @lab.swaps.filter(other => other != pair)
   var game = Game(@lesson)
   game.had_help = @had_help
-  for other in others {
+  for at, other in others {
+    invariant identical(game.lesson, @lesson) and game.had_help == @had_help
+    invariant game.lab.swaps == others[..at] and game.line() == game.lab.swaps
+    invariant game.picked is none and game.hint is none
+    invariant every count in 0..at { not @lesson.start().is_led_home_by(others[..count]) }
+
+    prove identical(@lesson.start().replayed(others[..at]), some(game.lab))
+    prove @lesson.start().is_led_home_by(others[..at]) == game.lab.is_solved()
     if game.lab.is_solved() {
       @news = :not_crossed_out(:home_too_soon)
       return
@@ -260,6 +280,13 @@ fn Game.cross_out(edit self, pair: Pair) {
 
     game.offer(other)
     if game.news is :refused(_, refusal) {
+      prove @lesson.start().replayed(others[..at + 1]) is none
+      prove @lesson.start().replayed(others) is none by {
+        if @lesson.start().replayed(others) is not none {
+          replays_as_far_as(@lesson.start(), others, at + 1)
+        }
+      }
+
       @news = :not_crossed_out(:needed_by(other, refusal))
       return
     }
