@@ -70,6 +70,7 @@ The ticket didn't say what happens if the swaps that are left couldn't have been
 - **It refuses too if everyone would be home before the last swap that's left,** since no swap can follow
   the finish. Crossing out the later swaps first gets round either refusal.
 - **A refusal changes only the machine's message.** The pick, the hint and Redo all stay.
+- **The machine's screen scrolls into view** with its answer, since on a phone the tape can push it off.
 
 ### Classes of your own
 
@@ -126,6 +127,9 @@ These hold for every call that returns. It isn't proved that nothing panics, or 
 - Undo takes back the last swap, Redo brings back the one that was undone, Restart takes back all of
   them, and Rescue goes back to an earlier position or stays put. Only a second pick makes a new
   swap, and after that there's nothing to redo. A finished game stays finished until it's restarted.
+- Crossing out removes just the chosen swap, keeps the others' pairs and their order, and leaves no pick,
+  no hint and nothing to redo. It's allowed exactly when the class is unfinished, the machine takes each of
+  the others in turn, and everyone isn't home before the last. Otherwise only the machine's message can change.
 - No move picks a body that the player didn't, and a pick ends when it's cancelled or the position
   changes.
 - After a Rescue there's a way home.
@@ -187,6 +191,8 @@ the first swap of one for as long as it's on show.
   [catalogue.tests](site/src/rules/catalogue.tests), and checksums cover 600 more and the word list.
   If one of those fails, the change would alter links that people have shared. A home-made one is
   written out in [sharing.tests](site/src/sharing.tests).
+- Which swap the machine names after a crossing out. Crossing out each swap is also compared with making
+  the others by hand, for one way of reaching each unfinished position of the twelve classes.
 - Which reason a refusal gives, and everything that the page does: that a button makes its move, that
   a game is saved after each swap, that a tab catches up whenever another saves, that a kept class's
   attempt is saved with it, out of reach of the limit of 40, which class an edit replaces, that Delete
