@@ -106,7 +106,9 @@ Where that was silent, these were decided:
 
 ## What's proved
 
-These hold for every call that returns. It isn't proved that nothing panics, or that the search ends.
+The proofs are about the rules, and not the page. That each button applies the right rule to the right
+class, and that the result is shown and stored, is only tested. Nor is it proved that nothing panics, or
+that the search ends. [REVIEWS.md](REVIEWS.md) lists the known bugs.
 
 **The machine**
 
@@ -128,27 +130,28 @@ These hold for every call that returns. It isn't proved that nothing panics, or 
   them, and Rescue goes back to an earlier position or stays put. Only a second pick makes a new
   swap, and after that there's nothing to redo. A finished game stays finished until it's restarted.
 - Crossing out removes just the chosen swap, keeps the others' pairs and their order, and leaves no pick,
-  no hint and nothing to redo. It's allowed exactly when the class is unfinished, the machine takes each of
-  the others in turn, and everyone isn't home before the last. Otherwise only the machine's message can change.
-- No move picks a body that the player didn't, and a pick ends when it's cancelled or the position
-  changes.
-- After a Rescue there's a way home.
+  no hint and nothing to redo.
+- In an unfinished class, crossing out is refused exactly when the machine wouldn't take one of the other
+  swaps, or they'd get everyone home before the last of them. After a refusal the swaps, the pick, the
+  hint and Redo all stay. That Rescue stays on offer isn't proved.
+- No move picks a body that the player didn't, and a pick ends at Escape or when the position changes.
 - There are no stars until everyone is home. Then there are three, less one for going over par and
   one for help. A Hint counts as help, and so does a Rescue that goes back. No other move does, and
   no move wipes it out before the game is finished.
 
 **Saving and links**
 
-- Recording a game on the timetable leaves the better of its stars and that class's best so far. It
+- Saving a game on the timetable leaves the better of its stars and that class's best so far. It
   changes no other class's stars.
-- Resuming an unfinished game that has just been recorded gives the same position, and any help still
+- Resuming an unfinished game that has just been saved gives the same position, and any help still
   counts. If the machine would refuse a saved swap, the class starts from the accident.
 - Catching up with another tab gives the saved position and help, and leaves a game alone if it's
   there already. A finished game is left alone too, until its class has another attempt saved.
-- Recording a game drops no other class's attempt while fewer than 40 are kept. After that it drops
-  one at most, and never one on the timetable. That it's the oldest is only tested.
-- The code in a link reads back as the number, the level and seed, or the whole home-made class and
-  title that it was written from.
+- Saving a game drops no other class's attempt while fewer than 40 are kept, counting any whose swaps
+  were all taken back. After that it drops one at most, and never one on the timetable. That it's the
+  oldest is only tested.
+- A link reads back as the class that it was made for: its number on the timetable, its level and
+  number as a surprise, or the whole of a home-made class and its title.
 
 **Home-made classes**
 
@@ -156,20 +159,25 @@ These hold for every call that returns. It isn't proved that nothing panics, or 
   title. It's played with just the words, the accident and the goggles that it was given. That every
   class which keeps the rules gets as far as the search is only tested.
 - Its progress is filed under a name that ignores its title, and that no other class has.
-- Keeping is refused just when 20 are kept and the class is neither one of them nor an edit of one. A
-  refusal changes nothing.
-- Keeping a class again changes only its title. Keeping an edited one removes the class that it was
-  edited from. Keeping, deleting or recording a game changes no other kept class, stars or attempt.
-- Recording a game at a kept class leaves the better of its stars and the best so far, and an attempt
+- Keeping is refused for lack of room just when 20 are kept and the class is neither one of them nor an
+  edit of one. That refusal changes nothing.
+- Keeping a class again changes only its title. Keeping an edit also removes the class that it replaces,
+  and no other kept class is touched. It isn't proved that the page knows which Keep is an edit, and of
+  which class, or that a newly kept class gets the stars and attempt of the game that was being played.
+- Deleting a class, or saving a game at one, changes no other kept class, stars or attempt.
+- Saving a game at a kept class leaves the better of its stars and the best so far, and an attempt
   that resumes as it was left.
 - "Find teachers" leaves the pupils as they are.
 
 ## What's checked as it runs
 
 Every route that the search finds is played through the proved machine, and the page panics unless
-that ends with everyone home. Given that check, it's proved that a class is offered only with a legal
-way home (rule 4), wherever it came from, that the teachers who are found give one, and that a hint is
-the first swap of one for as long as it's on show.
+that ends with everyone home. These are proved, but rest on that check:
+
+- A class can be played only if it has a legal way home (rule 4), wherever it came from.
+- The teachers who are found give a way home.
+- A hint is the first swap of a way home, for as long as it's on show.
+- After a Rescue there's a way home. How far back it goes isn't proved.
 
 ## What's only tested
 
@@ -183,7 +191,8 @@ the first swap of one for as long as it's on show.
   is turned away, and that "Find teachers" usually succeeds. Times were measured by hand: the slowest
   answer took under a second, and about three with the processor slowed four times.
 - That a Hint is on a shortest way home, that Rescue goes back no further than it must, and that
-  "Dead end" is true. These are tried in all the twelve classes' unfinished positions.
+  "Dead end" is true. These are tried in all the twelve classes' unfinished positions. In a hard
+  home-made class, Rescue can go back further than it must.
 - That all twelve classes are offered, and that a seed gives a surprise class. The tests try a sample
   of seeds. All 100,000 that the page draws from were tried by hand, at each level, and are the same
   classes as before the search had a limit.
