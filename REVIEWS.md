@@ -77,3 +77,44 @@ pair of goggles unless it says otherwise.
   second class with the same title, and doesn't replace the first. Nothing is lost.
 - **Should finishing wipe out help?** As the README says, taking a Hint, finishing, and playing the same
   swaps again earns three stars.
+
+## 2027-01-09, at 2351595
+
+This looked where the review above didn't, and didn't try its five bugs again. The code is unchanged since
+then. I drove the released page in Chromium, served from a subfolder, and found one small bug. These were sound:
+
+- **The maker's answers.** Check agreed with a separate search of every order of swaps on 260 random forms:
+  97 with a par, 84 with no way home and 79 that broke a rule. Find teachers staffed all 297 sets of
+  pupils that I gave it. In the 227 smaller ones, it never gave more than one teacher where one would do.
+- **Hints.** Following them finished at par in 70 home-made classes of five or six pupils, and in 45
+  surprise classes, whose pars also agreed with the separate search.
+- **The keyboard.** I played the ticket's case 1, and kept and deleted a class. I tried Escape and Ctrl+Z
+  with a dialog open, Enter held down on Hint, and the maker's suggestions.
+- **Saving.** I tried a tab that was frozen, or left and come back to, while another played on. I also tried
+  blocked storage, which is reported, a 21st class, an edit with 20 kept, and one class edited in two tabs.
+- **The rest.** I tried odd addresses, a slow first load, double clicks on the maker's and the Timetable's
+  buttons, dark mode, forced colours, and windows from 320x256 to a tablet's.
+
+I read the cards' names in the accessibility tree, but tried no screen reader, real phone or other browser.
+
+### Bugs
+
+**6. A double click on a pupil's or teacher's ✕ removes the next one too.**
+
+- Input: in the maker, enter CAT HOT BELL PAT / COT HAT BALL PET / BAG TEN PIN. Double-click the ✕ beside
+  pupil 1, and then the one beside teacher 1. A double tap at 390x800 does the same.
+- Right answer: only CAT and BAG go. The player pointed at nobody else, and the form has no undo. A double
+  click on Cross out takes just one swap.
+- What it did: HOT and TEN went too, leaving BELL PAT / BALL PET / PIN. Ctrl+Z didn't bring them back, so
+  they have to be typed again. Nothing that's kept is lost.
+
+### For the owner to decide
+
+- **Should the report offer Keep for a class that isn't kept?** I finished a friend's link for three stars.
+  The report covers Keep, and leads to the Timetable. After I opened another class and came back, Keep gave
+  no stars. The README promises only those of a game that's "just finished", but the page doesn't say so.
+- **Should the maker ask before it drops what was typed?** "Clear the form" is just below Check, Play and Keep,
+  and can't be undone. "Make a class" empties an edit that hasn't been kept, even if every word is new.
+- **Should a damaged save be reported?** When I cut the saved classes short by hand, My classes said "0 of 20",
+  with no notice. The old text stayed in storage after the next Keep, but the page can't bring it back. I found
+  no way for a player to cause this.
