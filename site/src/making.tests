@@ -264,3 +264,32 @@ test "Delete asks first, and takes just that class" {
   tab.reload()
   expect my_classes(tab) == ["Boats, par 4, 0 stars"]
 }
+
+// These go by the page's own links, since `visit` would reload it.
+fn open_class_1(tab: BrowserTab) {
+  tab.click("Timetable")
+  tab.click(css(".classes li:first-child a"))
+}
+
+fn open_kept(tab: BrowserTab, number: Int) {
+  tab.click("Timetable")
+  tab.click(css(".kept li:nth-child({number}) a"))
+}
+
+test "an edit that was left doesn't make Keep on another class delete the edited one" {
+  set_time_limit(120s)
+  tab = open_tab("/?make")
+  fill(tab, "CAT HOT", "COT HAT", "TAP")
+  keep_as(tab, "", "TAP")
+  keep_as(tab, "", "BAG")
+  tab.click("Play")
+  pick(tab, "COT BAG HAT BOG")
+  tab.click("Timetable")
+  tab.click(css(".kept li:nth-child(2) button", text: "Edit"))
+  enter(tab, "Teacher 1", "TAP")
+  open_class_1(tab)
+  open_kept(tab, 1)
+  expect words(tab) == "COT HAT TAP"
+  tab.click("Keep")
+  expect my_classes(tab) == ["Home-made class, par 2, 0 stars", "Home-made class, par 2, 3 stars"]
+}
