@@ -1,0 +1,172 @@
+// A player wanders at random among the maker, My classes and the browser's history. After each
+// step, nothing of theirs may have gone unless they asked for that.
+import json
+import random { Rng }
+import test_tabs { BrowserTab, css, open_tab, wait }
+import ./playing { ask, enter, fill, go_to_maker }
+import ./rules/shelf { Shelf }
+
+with test_tabs
+
+// Every class is CAT HOT / COT HAT, and goes by its teacher. There are few, so that they often
+// meet.
+const teachers: List<Text> = ["TAP", "BAG", "MASS"]
+
+type Step =
+  | make
+  | rewrite
+  | retitle
+  | clear
+  | play
+  | keep
+  | open
+  | amend
+  | delete
+  | leave
+  | back
+  | forward
+  | reload
+
+// Any step may follow any other, but most often it's one that goes on from it.
+table likely_after(step: Step) -> List<Step> {
+  :make or :amend or :clear or :delete => [:rewrite]
+  :rewrite or :retitle                 => [:keep, :play, :play, :open, :open, :back]
+  :play                                => [:keep, :open, :back]
+  :open or :forward                    => [:keep]
+  :keep                                => [:amend, :amend, :make]
+  :leave or :reload                    => [:back]
+  :back                                => [:keep, :back]
+}
+
+fn draw_after(step: Step, edit rng: Rng) -> Step {
+  choices: List<Step> = if rng.chance(0.7) { likely_after(step) } else { Step.all }
+  choices[rng.below(choices.size)]
+}
+
+data Session {
+  tab: BrowserTab,
+  // For each page in the tab's history, the number of the edit whose Play opened it.
+  history: List<Int?> = [none],
+  at: Int = 0,
+  edits_begun: Int = 0,
+  // The class that the latest edit stands to replace.
+  edited: Text? = none,
+}
+
+fn Session.heading(self) -> Text { @tab.texts(css(".bar h2")).join(" ") }
+
+fn Session.is_in_form(self) -> Bool { @tab.count(css(".maker")) == 1 }
+
+fn Session.shelf(self) -> Shelf {
+  json.decode<Shelf>(@tab.stored(:local, "my-classes") else return Shelf())
+}
+
+fn Session.kept(self) -> List<Text> { @shelf().classes.map((design, _) => design.teachers[0]) }
+
+// The class that's in the form or the classroom.
+fn Session.on_show(self) -> Text {
+  if @is_in_form() { return @tab.value("Teacher 1") }
+  @tab.texts(css(".word"))[2]
+}
+
+// Does something that may open a new page.
+fn Session.go(edit self, open: fn(), trial_of: Int? = none) {
+  address = @tab.address()
+  open()
+  if @tab.address() == address { return }
+  @at += 1
+  @history.truncate(@at)
+  @history.push(trial_of)
+}
+
+// Checks the class if it's in the form, and says whether it can be kept.
+fn Session.can_keep(self) -> Bool {
+  if not @is_in_form() { return @tab.is_visible("Keep") }
+  ask(@tab).starts_with("There's a way home.")
+}
+
+fn Session.keep(edit self) {
+  (before, class) = (@kept(), @on_show())
+  is_in_edit = @heading() == "Edit a class"
+  is_in_trial = @history[@at] == @edits_begun
+  @tab.click("Keep")
+  expect @kept().has(class)
+
+  gone = before.filter(other => not @kept().has(other))
+  replaced = before.filter(other => @edited == other and other != class)
+  expect gone == (if is_in_edit { replaced } else { [] }) or (is_in_trial and gone == replaced)
+  if is_in_edit or (is_in_trial and gone == replaced) { @edited = class }
+}
+
+fn Session.use_tile(edit self, step: Step, number: Int) {
+  (tab, before) = (@tab, @kept())
+  tile = ".kept li:nth-child({number + 1})"
+  tab.click("Timetable")
+  match step {
+    :open => @go(() => tab.click(css("{tile} a")))
+    :amend => {
+      @go(() => tab.click(css("{tile} button", text: "Edit")))
+      @edits_begun += 1
+      @edited = before[number]
+    }
+    else => {
+      tab.click(css("{tile} button", text: "Delete"))
+      tab.click(css("dialog.confirm .danger"))
+      tab.click("Close")
+      expect @kept() == before.filter(other => other != before[number])
+    }
+  }
+}
+
+fn Session.take_step(edit self, step: Step, edit rng: Rng) {
+  (tab, before) = (@tab, @kept())
+  match step {
+    :make => @go(() => go_to_maker(tab))
+    :rewrite => if @is_in_form() {
+      teacher = teachers[rng.below(teachers.size)]
+      if tab.value("Pupil 1") == "" { fill(tab, "CAT HOT", "COT HAT", teacher) }
+      enter(tab, "Teacher 1", teacher)
+    }
+    :retitle => if @is_in_form() {
+      tab.type("Title", if rng.chance(0.5) { "Pets" } else { "" })
+    }
+    :clear => if @is_in_form() { tab.click("Clear the form") }
+    :play => if @is_in_form() and @can_keep() {
+      trial_of: Int? = if @heading() == "Edit a class" { @edits_begun } else { none }
+      @go(() => tab.click("Play"), trial_of: trial_of)
+    }
+    :keep => if @can_keep() { @keep() }
+    :open | :amend | :delete => if not before.is_empty() { @use_tile(step, rng.below(before.size)) }
+    :leave => {
+      tab.click("Timetable")
+      @go(() => tab.click(css(".classes li:first-child a")))
+    }
+    :back => if @at > 0 {
+      tab.back()
+      @at -= 1
+    }
+    :forward => if @at + 1 < @history.size {
+      tab.forward()
+      @at += 1
+    }
+    :reload => {
+      tab.reload()
+      @edited = none
+    }
+  }
+
+  wait(6s)
+  if step is not :keep | :delete { expect @kept() == before }
+}
+
+// Opening tabs is slow, so this draws a few long sessions and not many short ones.
+test "a kept class goes only when it's deleted, or an edit of it is kept" {
+  set_time_limit(240s)
+  var rng = random.new(u32(each(0..4))), session = Session { tab: open_tab("/?make") }
+  session.tab.click("Mute")
+  var step = Step.make
+  for _ in 0..150 {
+    step = draw_after(step, edit rng)
+    session.take_step(step, edit rng)
+  }
+}
