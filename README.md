@@ -96,8 +96,9 @@ Where that was silent, these were decided:
 - **A character is what a reader would count,** so an accented letter or an emoji is one. A title of
   only spaces is blank.
 - **Keep takes the game with it:** an attempt that's under way, or the stars of one that's just finished.
-- **An edited class may be played first,** and Keep in the classroom still replaces the old one. If the
-  edit turns it into another kept class, that one keeps its stars and attempt, and takes the new title.
+- **Keep replaces a class only in its "Edit a class" form, or in the game that the form's Play opened,**
+  and there only while the form still holds what's being played. If the edit turns it into another kept
+  class, that one keeps its stars and attempt, and takes the new title.
 - **Deleting a class deletes its stars and attempt.** Its links still work.
 - **The maker holds a new class until it's kept or cleared,** or the page is reloaded. Back returns to it.
 - **"Find teachers" gives as few as it can,** with goggles for each, in place of any that were typed.

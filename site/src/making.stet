@@ -3,6 +3,8 @@
 import router
 import widgets/dialog
 import widgets/toasts
+import ./going
+import ./rules/catalogue { ClassId }
 import ./rules/design { Design, Sleeper }
 import ./rules/home_made { HomeMade }
 import ./rules/lesson { Lesson }
@@ -19,6 +21,10 @@ pub live class = HomeMade { ..@typed, design: @typed.design.tidied() }
 
 // The kept class that keeping this one would replace.
 var edited_from: Design? = none
+
+// An edit's Play puts this in the address, since the same class may be open for another reason
+// elsewhere in the history. It's random so that an address from before a reload doesn't match.
+var trial_mark = ""
 
 pub live original: HomeMade? = if @edited_from is some(design)
     and saved.shelf.classes.get(design) is some(kept) {
@@ -46,6 +52,7 @@ pub fn open_maker() {
 pub fn open_to_edit(class: HomeMade) {
   @typed = class
   @edited_from = class.design
+  @trial_mark = "{Random.below(1_000_000_000)}"
   go_to_form()
 }
 
@@ -54,10 +61,17 @@ fn go_to_form() {
   router.push("?make")
 }
 
+pub fn play() {
+  id = ClassId.made(@class)
+  if @edited_from is none { return going.open(id) }
+  router.push("?class={id.code()}&trial={@trial_mark}")
+}
+
 // The lesson shows that the class has a par. The stars are those of a game that's on show.
 pub fn keep(class: HomeMade, lesson: Lesson, stars: Stars = 0) {
   // An edited class may be tried out first, and kept from the classroom.
-  replaced = if class == @class { copy @edited_from } else { none }
+  is_from_form = router.query("make") is not none or router.query("trial") == @trial_mark
+  replaced = if is_from_form and class == @class { copy @edited_from } else { none }
   is_another = replaced != class.design and saved.shelf.classes.has(class.design)
   match saved.keep(class, lesson, stars, replaced) {
     :kept => {

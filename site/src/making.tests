@@ -293,3 +293,39 @@ test "an edit that was left doesn't make Keep on another class delete the edited
   tab.click("Keep")
   expect my_classes(tab) == ["Home-made class, par 2, 0 stars", "Home-made class, par 2, 3 stars"]
 }
+
+test "of the games at one class, only the one that an edit's Play opened replaces anything" {
+  set_time_limit(120s)
+  tab = open_tab("/?make")
+  fill(tab, "CAT HOT", "COT HAT", "TAP")
+  keep_as(tab, "Pets", "TAP")
+  keep_as(tab, "Pets", "BAG")
+  open_kept(tab, 1)
+  try_second_as_first(tab)
+  route = each("history", "My classes", "older trial", "the trial")
+  match route {
+    "history" => for _ in 0..2 { tab.back() }
+    "My classes" => open_kept(tab, 1)
+    "older trial" => {
+      tab.reload()
+      try_second_as_first(tab)
+      for _ in 0..2 { tab.back() }
+    }
+    else => {
+      open_class_1(tab)
+      tab.back()
+    }
+  }
+
+  expect words(tab) == "COT HAT TAP"
+  tab.click("Keep")
+  expect my_classes(tab).size == if route == "the trial" { 1 } else { 2 }
+}
+
+fn try_second_as_first(tab: BrowserTab) {
+  tab.click("Timetable")
+  tab.click(css(".kept li:nth-child(2) button", text: "Edit"))
+  enter(tab, "Teacher 1", "TAP")
+  _ = ask(tab)
+  tab.click("Play")
+}

@@ -1,6 +1,5 @@
 // The form in which a class is made and checked.
 import icons { Icon }
-import ../going
 import ../making
 import ../rules/design { Design, Sleeper, least_pupils, most_goggles }
 import ../rules/home_made { HomeMade, Verdict, longest_title }
@@ -111,7 +110,7 @@ pub view Maker() {
             type="button"
             class.primary={@is_playable}
             disabled={not @is_playable}
-            on.click={going.open(:made(making.class))}
+            on.click={making.play()}
           >
             <Icon name={icons.play}/>"Play"
           </button>
