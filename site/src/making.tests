@@ -329,3 +329,74 @@ fn try_second_as_first(tab: BrowserTab) {
   _ = ask(tab)
   tab.click("Play")
 }
+
+// The form's heading, its title, its pupils, what they wake as, and its teacher.
+fn form(tab: BrowserTab) -> Text {
+  fields = ["Title", "Pupil 1", "Pupil 2", "Pupil 1 wakes as", "Pupil 2 wakes as", "Teacher 1"]
+  filled = fields.map(field => tab.value(field)).filter(text => not text.is_empty())
+  "{tab.texts(css(".bar h2")).join(" ")}: {filled.join(" ")}"
+}
+
+const bells_form = "Make a class: Bells BELL PAT BALL PET TEN"
+
+fn with_pets_kept() -> BrowserTab {
+  tab = open_tab("/?make")
+  fill(tab, "CAT HOT", "COT HAT", "TAP")
+  keep_as(tab, "Pets", "TAP")
+  tab
+}
+
+fn make_bells(tab: BrowserTab) {
+  fill(tab, "BELL PAT", "BALL PET", "TEN")
+  tab.type("Title", "Bells")
+  expect ask(tab) == "There's a way home. Par is 2."
+}
+
+fn delete_class(tab: BrowserTab, title: Str) {
+  tab.click("Timetable")
+  tab.click("Delete {title}")
+  tab.click(css("dialog.confirm .danger"))
+  tab.click("Close")
+}
+
+test "a new class stays in the maker while another is edited and kept" {
+  set_time_limit(120s)
+  tab = with_pets_kept()
+  go_to_maker(tab)
+  make_bells(tab)
+  tab.click("Play")
+  edit_class(tab, "Pets")
+  tab.back()
+  tab.back()
+  expect form(tab) == bells_form
+
+  edit_class(tab, "Pets")
+  enter(tab, "Teacher 1", "BAG")
+  _ = ask(tab)
+  tab.click("Play")
+  tab.click("Keep")
+  go_to_maker(tab)
+  expect form(tab) == bells_form and my_classes(tab) == ["Pets, par 2, 0 stars"]
+  open_kept(tab, 1)
+  expect words(tab) == "COT HAT BAG"
+}
+
+test "a class that's typed after deleting the one being edited is a new class, and stays" {
+  set_time_limit(120s)
+  tab = with_pets_kept()
+  edit_class(tab, "Pets")
+  delete_class(tab, "Pets")
+  expect form(tab) == "Make a class: Pets CAT HOT COT HAT TAP"
+  make_bells(tab)
+  tab.click("Play")
+  go_to_maker(tab)
+  expect form(tab) == bells_form
+}
+
+test "a new class stays, title and all, even if it has a kept class's words" {
+  tab = with_pets_kept()
+  tab.type("Title", "Hats")
+  open_class_1(tab)
+  go_to_maker(tab)
+  expect form(tab) == "Make a class: Hats CAT HOT COT HAT TAP"
+}
