@@ -43,14 +43,22 @@ fn draw_after(step: Step, edit rng: Rng) -> Step {
   choices[rng.below(choices.size)]
 }
 
+// A page in the tab's history.
+data Visit {
+  // The number of the edit whose Play opened it.
+  trial_of: Int? = none,
+  was_make_a_class: Bool = false,
+}
+
 data Session {
   tab: BrowserTab,
-  // For each page in the tab's history, the number of the edit whose Play opened it.
-  history: List<Int?> = [none],
+  history: List<Visit> = [Visit {}],
   at: Int = 0,
   edits_begun: Int = 0,
   // The class that the latest edit stands to replace.
   edited: Text? = none,
+  // The title and the teacher that were typed under "Make a class", until they're kept or cleared.
+  unkept: (Text, Text)? = none,
 }
 
 fn Session.heading(self) -> Text { @tab.texts(css(".bar h2")).join(" ") }
@@ -69,6 +77,10 @@ fn Session.on_show(self) -> Text {
   @tab.texts(css(".word"))[2]
 }
 
+fn Session.title(self) -> Text {
+  if @is_in_form() { @tab.value("Title") } else { @heading().replace("Home-made class", "") }
+}
+
 // Does something that may open a new page.
 fn Session.go(edit self, open: fn(), trial_of: Int? = none) {
   address = @tab.address()
@@ -76,7 +88,7 @@ fn Session.go(edit self, open: fn(), trial_of: Int? = none) {
   if @tab.address() == address { return }
   @at += 1
   @history.truncate(@at)
-  @history.push(trial_of)
+  @history.push(Visit { trial_of })
 }
 
 // Checks the class if it's in the form, and says whether it can be kept.
@@ -88,7 +100,8 @@ fn Session.can_keep(self) -> Bool {
 fn Session.keep(edit self) {
   (before, class) = (@kept(), @on_show())
   is_in_edit = @heading() == "Edit a class"
-  is_in_trial = @history[@at] == @edits_begun
+  is_in_trial = @history[@at].trial_of == @edits_begun
+  if @unkept == (@title(), class) { @unkept = none }
   @tab.click("Keep")
   expect @kept().has(class)
 
@@ -130,7 +143,10 @@ fn Session.take_step(edit self, step: Step, edit rng: Rng) {
     :retitle => if @is_in_form() {
       tab.type("Title", if rng.chance(0.5) { "Pets" } else { "" })
     }
-    :clear => if @is_in_form() { tab.click("Clear the form") }
+    :clear => if @is_in_form() {
+      if @heading() == "Make a class" { @unkept = none }
+      tab.click("Clear the form")
+    }
     :play => if @is_in_form() and @can_keep() {
       trial_of: Int? = if @heading() == "Edit a class" { @edits_begun } else { none }
       @go(() => tab.click("Play"), trial_of: trial_of)
@@ -152,15 +168,25 @@ fn Session.take_step(edit self, step: Step, edit rng: Rng) {
     :reload => {
       tab.reload()
       @edited = none
+      @unkept = none
     }
   }
 
   wait(6s)
   if step is not :keep | :delete { expect @kept() == before }
+  @watch_new_class(step)
+}
+
+fn Session.watch_new_class(edit self, step: Step) {
+  if step == :make or @history[@at].was_make_a_class { expect @heading() == "Make a class" }
+  if @heading() != "Make a class" { return }
+  @history[@at].was_make_a_class = true
+  if step is :rewrite | :retitle { @unkept = (@title(), @on_show()) }
+  if @unkept is some(unkept) { expect (@title(), @on_show()) == unkept }
 }
 
 // Opening tabs is slow, so this draws a few long sessions and not many short ones.
-test "a kept class goes only when it's deleted, or an edit of it is kept" {
+test "no class is lost, whether it's kept or only typed" {
   set_time_limit(240s)
   var rng = random.new(u32(each(0..4))), session = Session { tab: open_tab("/?make") }
   session.tab.click("Mute")
