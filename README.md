@@ -100,7 +100,10 @@ Where that was silent, these were decided:
   and there only while the form still holds what's being played. If the edit turns it into another kept
   class, that one keeps its stars and attempt, and takes the new title.
 - **Deleting a class deletes its stars and attempt.** Its links still work.
-- **The maker holds a new class until it's kept or cleared,** or the page is reloaded. Back returns to it.
+- **Whatever is typed under "Make a class" stays until it's kept or cleared,** title and all, or the page
+  is reloaded. Back returns to it. Editing, keeping or deleting another class leaves it alone.
+- **An edit that has nothing left to replace goes on as a new class,** as when its class is deleted or its
+  form is cleared. But if a new class is waiting already, the form shows that, and the edit is dropped.
 - **"Find teachers" gives as few as it can,** with goggles for each, in place of any that were typed.
 - **A link is scrambled, not secret.** It has a checksum, so that a damaged one opens no other class.
 - **While a card is picked,** the others' forecasts cover their "fits" line.

@@ -18,7 +18,7 @@ view Page() {
   live id = if router.query("class") is some(code) { ClassId.parse(code) } else { @usual_class }
   live period = @id?.period()
 
-  if router.query("make") is not none {
+  if router.query("make") is not none or making.form == :editing {
     <Maker key={making.sitting}/>
   } else if @id is some(id) and @period is some(period) {
     <Classroom key={id.code()} id={id} period={period}/>

@@ -331,7 +331,7 @@ fn try_second_as_first(tab: BrowserTab) {
 }
 
 // The form's heading, its title, its pupils, what they wake as, and its teacher.
-fn form(tab: BrowserTab) -> Text {
+fn in_form(tab: BrowserTab) -> Text {
   fields = ["Title", "Pupil 1", "Pupil 2", "Pupil 1 wakes as", "Pupil 2 wakes as", "Teacher 1"]
   filled = fields.map(field => tab.value(field)).filter(text => not text.is_empty())
   "{tab.texts(css(".bar h2")).join(" ")}: {filled.join(" ")}"
@@ -368,7 +368,7 @@ test "a new class stays in the maker while another is edited and kept" {
   edit_class(tab, "Pets")
   tab.back()
   tab.back()
-  expect form(tab) == bells_form
+  expect in_form(tab) == bells_form
 
   edit_class(tab, "Pets")
   enter(tab, "Teacher 1", "BAG")
@@ -376,7 +376,7 @@ test "a new class stays in the maker while another is edited and kept" {
   tab.click("Play")
   tab.click("Keep")
   go_to_maker(tab)
-  expect form(tab) == bells_form and my_classes(tab) == ["Pets, par 2, 0 stars"]
+  expect in_form(tab) == bells_form and my_classes(tab) == ["Pets, par 2, 0 stars"]
   open_kept(tab, 1)
   expect words(tab) == "COT HAT BAG"
 }
@@ -386,11 +386,11 @@ test "a class that's typed after deleting the one being edited is a new class, a
   tab = with_pets_kept()
   edit_class(tab, "Pets")
   delete_class(tab, "Pets")
-  expect form(tab) == "Make a class: Pets CAT HOT COT HAT TAP"
+  expect in_form(tab) == "Make a class: Pets CAT HOT COT HAT TAP"
   make_bells(tab)
   tab.click("Play")
   go_to_maker(tab)
-  expect form(tab) == bells_form
+  expect in_form(tab) == bells_form
 }
 
 test "a new class stays, title and all, even if it has a kept class's words" {
@@ -398,5 +398,49 @@ test "a new class stays, title and all, even if it has a kept class's words" {
   tab.type("Title", "Hats")
   open_class_1(tab)
   go_to_maker(tab)
-  expect form(tab) == "Make a class: Hats CAT HOT COT HAT TAP"
+  expect in_form(tab) == "Make a class: Hats CAT HOT COT HAT TAP"
+}
+
+test "however an edit ends, a new class that was waiting is still there" {
+  set_time_limit(120s)
+  tab = with_pets_kept()
+  keep_as(tab, "Hats", "BAG")
+  make_bells(tab)
+  edit_class(tab, "Pets")
+  match each("deleted", "deleted elsewhere", "cleared", "merged", "given up", "gone back") {
+    "deleted" => delete_class(tab, "Pets")
+    "deleted elsewhere" => delete_class(open_tab("/"), "Pets")
+    "cleared" => tab.double_click("Clear the form")
+    "merged" => keep_as(tab, "Hats", "BAG")
+    "given up" => go_to_maker(tab)
+    else => tab.back()
+  }
+
+  wait(1s)
+  expect in_form(tab) == bells_form and tab.is_enabled("Keep")
+}
+
+test "Make a class gives an empty form once the new class has been kept, from either button" {
+  tab = open_tab("/?make")
+  make_bells(tab)
+  if each(false, true) { tab.click("Play") }
+  tab.click("Keep")
+  go_to_maker(tab)
+  expect in_form(tab) == "Make a class: "
+}
+
+test "after a reload, an edit's form is for a new class, and its trial is kept as a separate one" {
+  set_time_limit(120s)
+  tab = with_pets_kept()
+  edit_class(tab, "Pets")
+  enter(tab, "Teacher 1", "BAG")
+  _ = ask(tab)
+  tab.click("Play")
+  tab.reload()
+  tab.click("Keep")
+  expect my_classes(tab).size == 2
+  tab.back()
+  expect in_form(tab) == "Make a class: "
+  tab.reload()
+  expect in_form(tab) == "Make a class: " and tab.address() == "/?make"
 }

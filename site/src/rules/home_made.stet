@@ -18,6 +18,8 @@ pub fn HomeMade.shown_title(self) -> Text {
 // It's counted as a reader would, so a letter with an accent is one character, and so is an emoji.
 pub fn HomeMade.title_length(self) -> Int { unicode.grapheme_count(@title) }
 
+pub fn HomeMade.tidied(self) -> HomeMade { HomeMade { ..self, design: @design.tidied() } }
+
 pub type Verdict = unfair | no_way_home | too_tangled | playable(Lesson)
 
 // Every home-made class comes through here before it's played, from the form or from a link.

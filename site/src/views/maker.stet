@@ -67,7 +67,18 @@ pub view Maker() {
 
   // A class that's being edited, or has just been tried out, is ready to keep straight away.
   task check_what_is_there {
+    restart on making.form
+
+    find_teachers.stop()
+    @is_final = false
     if making.class.design.roll() is not none { check(was_asked: false) }
+  }
+
+  fn clear(event: PointerEvent) {
+    // Clearing an edit brings back any new class, which a double click would clear too.
+    if event.click_count > 1 { return }
+    making.clear()
+    @is_final = false
   }
 
   live heading: Str = if making.original is none { "Make a class" } else { "Edit a class" }
@@ -129,16 +140,7 @@ pub view Maker() {
             <Icon name={icons.link}/>"Copy link"
           </button>
         </div>
-        <button
-          type="button"
-          class="ghost clear"
-          on.click={
-            making.clear()
-            @is_final = false
-          }
-        >
-          "Clear the form"
-        </button>
+        <button type="button" class="ghost clear" on.click={clear(event)}>"Clear the form"</button>
       </form>
     </main>
   </div>
