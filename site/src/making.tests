@@ -444,3 +444,60 @@ test "after a reload, an edit's form is for a new class, and its trial is kept a
   tab.reload()
   expect in_form(tab) == "Make a class: " and tab.address() == "/?make"
 }
+
+fn bells_link() -> Text {
+  link_to(designed("BELL PAT", "BALL PET", "TEN", 1), title: "Bells")
+}
+
+const bells_way_home = "BALL TEN TAN PET"
+
+test "Keep in the maker gives the stars of a trial" {
+  tab = open_tab("/?make")
+  make_bells(tab)
+  tab.click("Play")
+  pick(tab, bells_way_home)
+  tab.back()
+  wait(1s)
+  tab.click("Keep")
+  expect my_classes(tab) == ["Bells, par 2, 3 stars"]
+  tab.reload()
+  expect my_classes(tab) == ["Bells, par 2, 3 stars"]
+}
+
+test "Keep gives the stars of a friend's class that was finished before a look at another" {
+  tab = open_tab(bells_link())
+  tab.click("Hint")
+  pick(tab, bells_way_home)
+  open_class_1(tab)
+  tab.back()
+  tab.click("Keep")
+  expect my_classes(tab) == ["Bells, par 2, 2 stars"]
+}
+
+test "Keep gives the stars to a class that another tab kept first, and never lowers them" {
+  set_time_limit(120s)
+  (maker, second) = (open_tab("/?make"), open_tab(bells_link()))
+  make_bells(maker)
+  pick(second, bells_way_home)
+  wait(2s)
+  second.click("Close")
+  maker.click("Keep")
+  second.click("Keep")
+  expect my_classes(maker) == ["Bells, par 2, 3 stars"]
+  maker.click("Keep")
+  expect my_classes(second) == ["Bells, par 2, 3 stars"]
+}
+
+test "stars that were deleted with a class stay deleted, in whichever tab that was" {
+  set_time_limit(120s)
+  (tab, other) = (open_tab(bells_link()), open_tab("/"))
+  keeps_first = each(false, true)
+  if keeps_first { tab.click("Keep") }
+  pick(tab, bells_way_home)
+  wait(2s)
+  tab.click("Close")
+  if not keeps_first { tab.click("Keep") }
+  delete_class(each(tab, other), "Bells")
+  tab.click("Keep")
+  expect my_classes(tab) == ["Bells, par 2, 0 stars"]
+}
