@@ -3,7 +3,8 @@
 import json
 import random { Rng }
 import test_tabs { BrowserTab, css, open_tab, wait }
-import ./playing { ask, enter, fill, go_to_maker }
+import ./playing { ask, enter, fill, go_to_maker, link_to }
+import ./rules/samples { designed }
 import ./rules/shelf { Shelf }
 
 with test_tabs
@@ -18,6 +19,7 @@ type Step =
   | retitle
   | clear
   | play
+  | finish
   | keep
   | open
   | amend
@@ -26,14 +28,18 @@ type Step =
   | back
   | forward
   | reload
+  | keep_elsewhere
+  | delete_elsewhere
 
 // Any step may follow any other, but most often it's one that goes on from it.
 table likely_after(step: Step) -> List<Step> {
-  :make or :amend or :clear or :delete => [:rewrite]
+  :make or :amend or :clear            => [:rewrite]
   :rewrite or :retitle                 => [:keep, :play, :play, :open, :open, :back]
-  :play                                => [:keep, :open, :back]
-  :open or :forward                    => [:keep]
-  :keep                                => [:amend, :amend, :make]
+  :play                                => [:finish, :finish, :keep, :open, :back]
+  :finish                              => [:back, :back, :keep, :keep_elsewhere, :delete]
+  :open or :forward or :keep_elsewhere => [:keep]
+  :delete or :delete_elsewhere         => [:rewrite, :keep]
+  :keep                                => [:amend, :amend, :make, :delete_elsewhere]
   :leave or :reload                    => [:back]
   :back                                => [:keep, :back]
 }
@@ -52,6 +58,7 @@ data Visit {
 
 data Session {
   tab: BrowserTab,
+  other_tab: BrowserTab,
   history: List<Visit> = [Visit {}],
   at: Int = 0,
   edits_begun: Int = 0,
@@ -59,6 +66,8 @@ data Session {
   edited: Text? = none,
   // The title and the teacher that were typed under "Make a class", until they're kept or cleared.
   unkept: (Text, Text)? = none,
+  // Each class's best stars in this tab, since the page was loaded or they were deleted.
+  best: Map<Text, Int> = Map(),
 }
 
 fn Session.heading(self) -> Text { @tab.texts(css(".bar h2")).join(" ") }
@@ -70,6 +79,13 @@ fn Session.shelf(self) -> Shelf {
 }
 
 fn Session.kept(self) -> List<Text> { @shelf().classes.map((design, _) => design.teachers[0]) }
+
+fn Session.stars(self) -> Map<Text, Int> {
+  Map.of(
+    @shelf().classes.entry_list(),
+    (MapEntry { key: design, value: kept }) => (design.teachers[0], Int(kept.stars)),
+  )
+}
 
 // The class that's in the form or the classroom.
 fn Session.on_show(self) -> Text {
@@ -102,41 +118,52 @@ fn Session.keep(edit self) {
   is_in_edit = @heading() == "Edit a class"
   is_in_trial = @history[@at].trial_of == @edits_begun
   if @unkept == (@title(), class) { @unkept = none }
+  due = max(@stars().get(class) else 0, @best.get(class) else 0)
   @tab.click("Keep")
-  expect @kept().has(class)
+  expect @stars().get(class) == due
 
   gone = before.filter(other => not @kept().has(other))
   replaced = before.filter(other => @edited == other and other != class)
   expect gone == (if is_in_edit { replaced } else { [] }) or (is_in_trial and gone == replaced)
   if is_in_edit or (is_in_trial and gone == replaced) { @edited = class }
+  for other in gone { @best[other] = 0 }
 }
 
-fn Session.use_tile(edit self, step: Step, number: Int) {
-  (tab, before) = (@tab, @kept())
-  tile = ".kept li:nth-child({number + 1})"
+fn Session.finish(edit self, takes_hint: Bool) {
+  if @tab.is_enabled("Restart") { @tab.click("Restart") }
+  if takes_hint { @tab.click("Hint") }
+  for seat in [0, 2, 1, 2] { @tab.click(css("#seat-{seat}")) }
+  wait(2s)
+  @tab.click("Close")
+  class = @on_show()
+  @best[class] = max(@best.get(class) else 0, if takes_hint { 2 } else { 3 })
+}
+
+fn Session.delete(edit self, number: Int, is_elsewhere: Bool) {
+  (tab, before) = (if is_elsewhere { @other_tab } else { @tab }, @kept())
+  class = before[number]
+
+  // Another tab can delete only the stars that My classes has.
+  if not is_elsewhere or @stars()[class] >= (@best.get(class) else 0) { @best[class] = 0 }
   tab.click("Timetable")
-  match step {
-    :open => @go(() => tab.click(css("{tile} a")))
-    :amend => {
-      @go(() => tab.click(css("{tile} button", text: "Edit")))
-      @edits_begun += 1
-      @edited = before[number]
-    }
-    else => {
-      tab.click(css("{tile} button", text: "Delete"))
-      tab.click(css("dialog.confirm .danger"))
-      tab.click("Close")
-      expect @kept() == before.filter(other => other != before[number])
-    }
-  }
+  tab.click(css(".kept li:nth-child({number + 1}) button", text: "Delete"))
+  tab.click(css("dialog.confirm .danger"))
+  tab.click("Close")
+  expect @kept() == before.filter(other => other != class)
+}
+
+fn Session.use_tile(edit self, number: Int, control: Str) {
+  tab = @tab
+  tab.click("Timetable")
+  @go(() => tab.click(css(".kept li:nth-child({number + 1}) {control}")))
 }
 
 fn Session.take_step(edit self, step: Step, edit rng: Rng) {
-  (tab, before) = (@tab, @kept())
+  (tab, before, stars) = (@tab, @kept(), @stars())
+  teacher = teachers[rng.below(teachers.size)]
   match step {
     :make => @go(() => go_to_maker(tab))
     :rewrite => if @is_in_form() {
-      teacher = teachers[rng.below(teachers.size)]
       if tab.value("Pupil 1") == "" { fill(tab, "CAT HOT", "COT HAT", teacher) }
       enter(tab, "Teacher 1", teacher)
     }
@@ -151,8 +178,18 @@ fn Session.take_step(edit self, step: Step, edit rng: Rng) {
       trial_of: Int? = if @heading() == "Edit a class" { @edits_begun } else { none }
       @go(() => tab.click("Play"), trial_of: trial_of)
     }
+    :finish => if not @is_in_form() and @can_keep() { @finish(takes_hint: rng.chance(0.5)) }
     :keep => if @can_keep() { @keep() }
-    :open | :amend | :delete => if not before.is_empty() { @use_tile(step, rng.below(before.size)) }
+    :open => if not before.is_empty() { @use_tile(rng.below(before.size), "a") }
+    :amend => if not before.is_empty() {
+      number = rng.below(before.size)
+      @use_tile(number, "button:first-child")
+      @edits_begun += 1
+      @edited = before[number]
+    }
+    :delete | :delete_elsewhere => if not before.is_empty() {
+      @delete(rng.below(before.size), is_elsewhere: step == :delete_elsewhere)
+    }
     :leave => {
       tab.click("Timetable")
       @go(() => tab.click(css(".classes li:first-child a")))
@@ -169,11 +206,18 @@ fn Session.take_step(edit self, step: Step, edit rng: Rng) {
       tab.reload()
       @edited = none
       @unkept = none
+      @best.clear()
+    }
+    :keep_elsewhere => {
+      @other_tab.visit(link_to(designed("CAT HOT", "COT HAT", teacher, 1)))
+      @other_tab.click("Keep")
+      expect @kept() == if before.has(teacher) { before } else { before + [teacher] }
     }
   }
 
   wait(6s)
-  if step is not :keep | :delete { expect @kept() == before }
+  if step is not :keep | :delete | :keep_elsewhere | :delete_elsewhere { expect @kept() == before }
+  expect @stars().all((class, now) => now >= (stars.get(class) else 0))
   @watch_new_class(step)
 }
 
@@ -186,9 +230,10 @@ fn Session.watch_new_class(edit self, step: Step) {
 }
 
 // Opening tabs is slow, so this draws a few long sessions and not many short ones.
-test "no class is lost, whether it's kept or only typed" {
+test "no class or star is lost, whether it's kept or not yet" {
   set_time_limit(240s)
-  var rng = random.new(u32(each(0..4))), session = Session { tab: open_tab("/?make") }
+  var rng = random.new(u32(each(0..4)))
+  var session = Session { tab: open_tab("/?make"), other_tab: open_tab("/") }
   session.tab.click("Mute")
   var step = Step.make
   for _ in 0..150 {
