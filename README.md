@@ -85,8 +85,9 @@ pairs of goggles but no more than the teachers, and a title of up to 30 characte
 8. "Find teachers" fills in teachers and goggles that give a way home, or changes nothing.
 9. A link holds the whole class and its title, and opens exactly that class.
 10. My classes has room for 20, whose stars aren't among the 36. A class is its words in order, its
-    accident and its goggles, so keeping it again only updates its title. Keeping an edited class
-    replaces it, and unless only the title changed, its stars and attempt don't carry over.
+    accident and its goggles, so keeping it again updates its title, and may raise its stars but never
+    lowers them. Keeping an edited class replaces it, and unless only the title changed, its stars and
+    attempt don't carry over.
 11. A kept class, its stars and its attempt are never lost to another class or another tab. An attempt
     at any other made class is treated as a surprise one is.
 
@@ -95,11 +96,13 @@ Where that was silent, these were decided:
 - **Vowels travel together,** so "the same vowels" means the same groups: an IO can't come back as OI.
 - **A character is what a reader would count,** so an accented letter or an emoji is one. A title of
   only spaces is blank.
-- **Keep takes the game with it:** an attempt that's under way, or the stars of one that's just finished.
+- **Either Keep button takes the game with it:** an attempt that's under way, and the best stars that the
+  class has earned in this tab since the page was loaded. It gives the stars even if another tab kept it first.
 - **Keep replaces a class only in its "Edit a class" form, or in the game that the form's Play opened,**
   and there only while the form still holds what's being played. If the edit turns it into another kept
   class, that one keeps its stars and attempt, and takes the new title.
-- **Deleting a class deletes its stars and attempt.** Its links still work.
+- **Deleting a class deletes its stars and attempt,** and Keep doesn't bring them back. Its links still
+  work. A better score in another tab, which My classes never had, can still be kept from that tab.
 - **Whatever is typed under "Make a class" stays until it's kept or cleared,** title and all, or the page
   is reloaded. Back returns to it. Editing, keeping or deleting another class leaves it alone.
 - **An edit that has nothing left to replace goes on as a new class,** as when its class is deleted or its

@@ -9,7 +9,6 @@ import ./rules/design { Design }
 import ./rules/drafts { Drafts, Form }
 import ./rules/home_made { HomeMade }
 import ./rules/lesson { Lesson }
-import ./rules/progress { Stars }
 import ./rules/shelf { most_kept }
 import ./saved
 
@@ -79,11 +78,11 @@ fn replaced_by(class: HomeMade) -> Design? {
   if begun.typed.tidied() == class { begun.original } else { none }
 }
 
-// The lesson shows that the class has a par. The stars are those of a game that's on show.
-pub fn keep(class: HomeMade, lesson: Lesson, stars: Stars = 0) {
+// The lesson shows that the class has a par.
+pub fn keep(class: HomeMade, lesson: Lesson) {
   replaced = replaced_by(class)
   is_another = replaced != class.design and saved.shelf.classes.has(class.design)
-  match saved.keep(class, lesson, stars, replaced) {
+  match saved.keep(class, lesson, replaced) {
     :kept => {
       // Editing goes on with the result, unless that's a class which the player never chose to
       // edit.

@@ -501,3 +501,33 @@ test "stars that were deleted with a class stay deleted, in whichever tab that w
   tab.click("Keep")
   expect my_classes(tab) == ["Bells, par 2, 0 stars"]
 }
+
+test "stars that My classes never had are deleted only by the tab that earned them" {
+  set_time_limit(120s)
+  (tab, other) = (open_tab(bells_link()), open_tab(bells_link()))
+  pick(tab, bells_way_home)
+  wait(2s)
+  tab.click("Close")
+  other.click("Keep")
+  (deleter, stars) = each((tab, 0), (other, 3))
+  delete_class(deleter, "Bells")
+  tab.click("Keep")
+  expect my_classes(tab) == ["Bells, par 2, {stars} stars"]
+}
+
+test "stars outlast a worse game, and a Keep that couldn't be saved" {
+  set_time_limit(120s)
+  tab = open_tab(bells_link())
+  pick(tab, bells_way_home)
+  tab.click("Restart")
+  tab.click("Hint")
+  pick(tab, bells_way_home)
+  wait(2s)
+  tab.click("Close")
+  tab.set_storage_full(true)
+  tab.click("Keep")
+  tab.set_storage_full(false)
+  tab.click("Keep")
+  tab.reload()
+  expect my_classes(tab) == ["Bells, par 2, 3 stars"]
+}

@@ -18,6 +18,8 @@ pub Shelf is Json
 
 pub fn Shelf.new() -> Shelf { Shelf {} }
 
+pub fn Shelf.stars(self, design: Design) -> Stars { @classes.get(design)?.stars else 0 }
+
 pub type ShelfError = no_room | not_kept
 
 // Keeps a class, in place of the one that it was edited from, if any.
@@ -27,10 +29,15 @@ pub fn Shelf.keep(edit self, design: Design, kept: Kept, edited_from: Design?) {
     == (before.size < 20 or before.has(design) or (edited_from is some(was) and before.has(was)))
   claim if fails { identical(self, old self) }
 
-  // Keeping a class again changes only its title, and a new one takes nothing from any other.
+  // Keeping a class again changes its title and may raise its stars. A new one takes nothing from
+  // any other.
   claim if succeeds {
     @classes.get(design)
-      == if before.get(design) is some(was) { Kept { ..was, title: kept.title } } else { kept }
+      == if before.get(design) is some(was) {
+        Kept { ..was, title: kept.title, stars: max(was.stars, kept.stars) }
+      } else {
+        kept
+      }
   }
 
   // The one that was edited goes, and no other is touched or added.
@@ -46,6 +53,7 @@ pub fn Shelf.keep(edit self, design: Design, kept: Kept, edited_from: Design?) {
   if edited_from is some(original) and original != design { @delete(original) }
   if edit @classes.get(design) is some(already) {
     already.title = kept.title
+    already.stars = max(already.stars, kept.stars)
     return
   }
 

@@ -83,11 +83,7 @@ pub view Classroom(id: ClassId, period: Period) {
   >
     <TopBar id={copy id} title={period.title} open={edit @sheet}>
       if id is :made(class) {
-        <Tool
-          label="Keep"
-          icon={icons.bookmark}
-          on.click={making.keep(class, period.lesson, @game.stars())}
-        />
+        <Tool label="Keep" icon={icons.bookmark} on.click={making.keep(class, period.lesson)}/>
         <Tool label="Copy link" icon={icons.link} on.click={sharing.copy_link(class)}/>
       }
     </TopBar>
