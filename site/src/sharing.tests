@@ -79,3 +79,22 @@ test "Hint says when it's too tangled to tell, and offers a Rescue" {
   tab.click("Rescue")
   expect words(tab) == "BOLL MISS POCK PIP TUN BOT BEG TACK PIN PET"
 }
+
+test "in a hard class, Rescue takes back only the swap that was a mistake" {
+  set_time_limit(120s)
+  design =
+    designed("BIG PIP SANG BAD TILL HAT", "BAG PAP SING BID TALL HIT", "FULL STOCK FLECK RED", 3)
+  tab = open_tab(link_to(design))
+  pick(tab, "PAP STOCK BAG FULL SING STACK HIT FALL SANG FILL BID RED TALL RID HAT STICK")
+  tab.click("Hint")
+  expect screen(tab) == "There's no way home from here."
+  tab.click("Rescue")
+  expect screen(tab) == "I've turned the clock back 1 swap."
+  expect words(tab) == "BUG POP SING BED TILL HAT FALL STICK FLECK RAD"
+  for _ in 0..8 {
+    tab.click("Hint")
+    pick(tab, tab.texts(css(".is-hinted .word")).join(" "))
+  }
+
+  expect screen(tab) == "Everyone is back in the right body!"
+}
