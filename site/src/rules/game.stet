@@ -51,6 +51,7 @@ pub type Game {
   claim if @hint is some(pair) {
     any route: List<Pair> { route.first() == pair and @lab.is_led_home_by(route) }
   }
+  claim @hint is none or shows_way_home(@lab)
   // The search's advice is never on show for free, and nothing but finishing wipes out the debt.
   claim @had_help or (@hint is none and @news is not :hinted | :no_way_home | :too_tangled)
   claim every method { @had_help or not old @had_help or old @lab.is_solved() }
@@ -137,6 +138,10 @@ pub fn Game.play(edit self, move: Move) {
   // A Rescue never leaves the player at a dead end.
   claim move != :rescue or @lab.has_way_home()
 
+  // Nor does it take back a swap after which Hint would have shown a way home.
+  claim if move == :rescue { @is_past_all_help(was) }
+  claim if move == :hint and not was.lab.is_solved() { (@hint is not none) == shows_way_home(@lab) }
+
   // Help is a Hint, or a Rescue that goes back. Every other move is free.
   claim @had_help
     == if was.lab.is_solved() {
@@ -160,6 +165,16 @@ pub fn Game.play(edit self, move: Move) {
 // Only the clock has moved since `was`, to where this many of its swaps had been made.
 spec fn Game.is_at(self, count: Int, was: Game) -> Bool {
   @line() == was.line() and 0 <= count <= was.line().size and @lab.swaps == was.line()[..count]
+}
+
+// What Hint has to go on: the search finds a route from here, within its limit.
+spec fn shows_way_home(lab: Lab) -> Bool { search.shortest_way_home(lab) returns some(_) }
+
+// Hint is no use after any of the swaps that have been taken back since `was`.
+spec fn Game.is_past_all_help(self, was: Game) -> Bool {
+  every count in @lab.swaps.size + 1..=was.lab.swaps.size {
+    not shows_way_home(was.timeline[count])
+  }
 }
 
 // The pair that the machine would take, if this seat were picked now.
@@ -312,7 +327,7 @@ fn Game.ask_for_hint(edit self) {
 // Goes back just far enough that a way home can be found again. The start always has one. It works
 // forward from there, since a way home is quick to find, and a dead end can be slow to rule out.
 fn Game.rescue(edit self) {
-  claim @lab.has_way_home()
+  claim @lab.has_way_home() and @is_past_all_help(old self)
 
   // There's a way home from the start and from the finish, where the search isn't asked.
   prove @timeline[0].is_led_home_by(@lesson.finished.swaps)
