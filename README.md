@@ -22,11 +22,13 @@ It's written in Stet, whose pages are experimental. It has only been tried in Ch
 - **Up to 40 unfinished attempts are kept,** besides those at the 20 kept classes.
 - **The word list stays as it is.** Adding a word can change what shared links open, so a test forbids it.
 - **Finishing wipes out help,** so following the hints and then repeating them earns three stars.
-- **The search looks at up to 100,000 positions** for each answer. A class that needs more is too tangled
+- **The search looks at up to 100,000 positions** for each Check or Hint. A class that needs more is too tangled
   to check. It counts positions and not seconds, so it's the same on every device. It takes about
   half a second on a desktop. Timetabled and surprise classes need fewer than 5,000.
 - **Rarely, a position in a home-made class is too tangled too.** Hint then says so, and doesn't call it a
-  dead end. It still counts as help, and Rescue goes back to the last position with a known way home.
+  dead end. It still counts as help, and Rescue is offered.
+- **Rescue may take a few seconds in the hardest classes.** It goes back to the last position where Hint
+  would give a swap, and each position on the way takes as long as a Hint there.
 - **"Find teachers" tries only the likeliest teams,** within that same limit, so it may miss one.
 - **A browser has no lock on its storage,** so of two tabs that save within a few milliseconds, one may
   lose that save.

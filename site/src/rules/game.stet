@@ -324,8 +324,8 @@ fn Game.ask_for_hint(edit self) {
   @news = if @hint is none { :no_way_home } else { :hinted }
 }
 
-// Goes back just far enough that a way home can be found again. The start always has one. It works
-// forward from there, since a way home is quick to find, and a dead end can be slow to rule out.
+// Goes back to the last position where Hint would find a way home. The start always has one. Each
+// is asked about just as Hint would, since one that's too tangled may come before one that isn't.
 fn Game.rescue(edit self) {
   claim @lab.has_way_home() and @is_past_all_help(old self)
 
@@ -334,13 +334,14 @@ fn Game.rescue(edit self) {
   prove if @lab.is_solved() { @lab.is_led_home_by([]) }
 
   if not @can_undo() { return }
-  var kept: Size = 0, effort = search.Effort {}
-  while kept < @lab.swaps.size {
-    invariant kept <= @lab.swaps.size and @timeline[kept].has_way_home()
+  var kept: Size = @lab.swaps.size
+  while kept > 0 {
+    invariant kept <= @lab.swaps.size
+    invariant every count in kept + 1..=@lab.swaps.size { not shows_way_home(@timeline[count]) }
 
-    route = search.way_home_within(@timeline[kept + 1], edit effort) catch _ { break }
-    if route is none { break }
-    kept += 1
+    route = search.shortest_way_home(@timeline[kept]) catch _ { none }
+    if route is not none { break }
+    kept -= 1
   }
 
   if kept == @lab.swaps.size { return }

@@ -347,3 +347,14 @@ test "where it's too tangled, Hint doesn't call it a dead end, and Rescue finds 
   game.play(:hint)
   expect game.news == :hinted
 }
+
+// It's the slowest Rescue that a hunt through hard classes found, at about 250,000 positions.
+test "Rescue goes back through several tangled positions, to just where Hint works" {
+  set_time_limit(120s)
+  var game = Game(Lesson.of(thicket()) else panic("it has a way home"))
+  game.pick_all([3, 9, 3, 6, 2, 9, 4, 9, 5, 9, 1, 9, 0, 9, 1, 6, 0, 6, 4, 6])
+  game.play(:rescue)
+  expect game.news == :went_back(9)
+  game.play(:hint)
+  expect game.news == :hinted
+}
