@@ -1,5 +1,5 @@
-import test_tabs { css, open_tab }
-import ../playing { counters, pick, screen, words }
+import test_tabs { BrowserTab, css, open_tab }
+import ../playing { counters, cross_out, pick, screen, words }
 
 with test_tabs
 
@@ -105,4 +105,42 @@ test "the machine names whoever has got home" {
   tab.click("Restart")
   pick(tab, "BALL HILL HALL FIN")
   expect screen(tab) == "Zap! HILL is home. Now what about FAN?"
+}
+
+fn gold_button(tab: BrowserTab) -> Text { tab.texts(css(".help")).join(" ") }
+
+fn at_dead_end() -> BrowserTab {
+  tab = open_tab("/?class=3")
+  pick(tab, "BEG MISS")
+  tab.click("Hint")
+  tab
+}
+
+test "Rescue stays on offer while a card is picked and put back" {
+  tab = at_dead_end()
+  pick(tab, "PAN")
+  expect gold_button(tab) == "Rescue"
+  tab.press("escape")
+  expect gold_button(tab) == "Rescue"
+  tab.click("Rescue")
+  expect words(tab) == "BEG PAN MISS FLOCK" and gold_button(tab) == "Hint"
+}
+
+test "Rescue stays on offer when a crossing out is refused" {
+  tab = open_tab("/?class=6")
+  pick(tab, "BALL FIN FAN CUT")
+  tab.click("Hint")
+  cross_out(tab, 1)
+  expect screen(tab).starts_with("Refused.") and gold_button(tab) == "Rescue"
+  tab.click("Rescue")
+  expect screen(tab) == "I've turned the clock back 2 swaps."
+}
+
+test "Rescue stays on offer after a look at another class" {
+  tab = at_dead_end()
+  tab.click("Timetable")
+  tab.click(css(".classes li:first-child a"))
+  expect gold_button(tab) == "Hint"
+  tab.back()
+  expect words(tab) == "BIG PAN MESS FLOCK" and gold_button(tab) == "Rescue"
 }
