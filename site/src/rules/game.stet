@@ -52,6 +52,7 @@ pub type Game {
     any route: List<Pair> { route.first() == pair and @lab.is_led_home_by(route) }
   }
   claim @hint is none or shows_way_home(@lab)
+  claim not (@needs_rescue() and @lab.is_solved())
   // The search's advice is never on show for free, and nothing but finishing wipes out the debt.
   claim @had_help or (@hint is none and @news is not :hinted | :no_way_home | :too_tangled)
   claim every method { @had_help or not old @had_help or old @lab.is_solved() }
@@ -141,6 +142,11 @@ pub fn Game.play(edit self, move: Move) {
   // Nor does it take back a swap after which Hint would have shown a way home.
   claim if move == :rescue { @is_past_all_help(was) }
   claim if move == :hint and not was.lab.is_solved() { (@hint is not none) == shows_way_home(@lab) }
+
+  // Once Hint has no swap to give, Rescue is offered just until the position changes.
+  spec is_asked_in_vain = move == :hint and not was.lab.is_solved() and not shows_way_home(was.lab)
+  claim @needs_rescue()
+    == (@lab.swaps == was.lab.swaps and (was.needs_rescue() or is_asked_in_vain))
 
   // Help is a Hint, or a Rescue that goes back. Every other move is free.
   claim @had_help
@@ -364,6 +370,9 @@ pub fn Game.is_stuck(self) -> Bool {
   not @lab.is_solved()
     and (@stranded() is not none or @lab.pairs().all(pair => @lab.after([pair]) is none))
 }
+
+// Hint has been asked here, and had no swap to give.
+pub fn Game.needs_rescue(self) -> Bool { @news is :no_way_home | :too_tangled }
 
 // Each swap so far, with the pair's words before it and after it.
 pub fn Game.log(self) -> List<Entry> {

@@ -13,7 +13,7 @@ table Help | label: Str | icon: icons.Drawing | move: Move? {
 }
 
 pub view Machine(game: Game, tip: Str, on.move: Move, on.next) {
-  live is_lost = game.is_stuck() or game.news is :no_way_home | :too_tangled
+  live is_lost = game.is_stuck() or game.needs_rescue()
   live has_refused = game.news is :refused(_, _) | :not_crossed_out(_)
   live help: Help = if game.lab.is_solved() { :next } else if @is_lost { :rescue } else { :hint }
   live jars = in_jars(game)
