@@ -50,6 +50,8 @@ Where [the brief](SPEC.md) was silent, these were decided:
 - **Undo turns the clock back.** A swap that's undone never happened, so that pair is free again.
 - **A class earns up to three stars:** for finishing, for par, and for using no Hint or Rescue. Help
   counts until the class is finished, even after a Restart, or in another tab.
+- **Once Rescue is offered, it stays** until the position changes or the page is reloaded, even through a
+  look at another class.
 - **Tabs on the same class share one attempt.** A swap or help in one shows in the others, which
   lose their pick and their Redo. When one finishes the class, the others start afresh.
 - **Up to 40 unfinished attempts are kept.** Past that, the oldest at a surprise class is forgotten,
@@ -71,7 +73,7 @@ The ticket didn't say what happens if the swaps that are left couldn't have been
   swap would make a word that isn't listed (rule 2), or be between two bodies with the same vowels.
 - **It refuses too if everyone would be home before the last swap that's left,** since no swap can follow
   the finish. Crossing out the later swaps first gets round either refusal.
-- **A refusal changes only the machine's message.** The pick, the hint and Redo all stay.
+- **A refusal changes only the machine's message.** The pick, the hint, Rescue and Redo all stay.
 - **The machine's screen scrolls into view** with its answer, since on a phone the tape can push it off.
 
 ### Classes of your own

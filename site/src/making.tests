@@ -1,8 +1,8 @@
 import json
 import test_tabs { BrowserTab, css, open_tab, wait }
 import ./playing {
-  ask, copied_link, counters, cross_out, enter, fill, link_to, go_to_maker, pick, screen, tape,
-  words,
+  ask, copied_link, counters, cross_out, enter, fill, link_to, open_class_1, go_to_maker, pick,
+  screen, tape, words,
 }
 import ./rules/samples { designed }
 import ./rules/shelf { Kept, Shelf }
@@ -263,12 +263,6 @@ test "Delete asks first, and takes just that class" {
   tab.click(css("dialog.confirm .danger"))
   tab.reload()
   expect my_classes(tab) == ["Boats, par 4, 0 stars"]
-}
-
-// These go by the page's own links, since `visit` would reload it.
-fn open_class_1(tab: BrowserTab) {
-  tab.click("Timetable")
-  tab.click(css(".classes li:first-child a"))
 }
 
 fn open_kept(tab: BrowserTab, number: Int) {

@@ -34,6 +34,12 @@ pub fn copied_link(tab: BrowserTab) -> Text {
   "/?{link.cut('?').1 else panic("it has no query")}"
 }
 
+// It goes by the page's own link, since `visit` would reload it.
+pub fn open_class_1(tab: BrowserTab) {
+  tab.click("Timetable")
+  tab.click(css(".classes li:first-child a"))
+}
+
 pub fn go_to_maker(tab: BrowserTab) {
   tab.click("Timetable")
   tab.click("Make a class")

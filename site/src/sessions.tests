@@ -3,7 +3,7 @@
 import json
 import random { Rng }
 import test_tabs { BrowserTab, css, open_tab, wait }
-import ./playing { ask, enter, fill, go_to_maker, link_to }
+import ./playing { ask, enter, fill, go_to_maker, link_to, open_class_1 }
 import ./rules/samples { designed }
 import ./rules/shelf { Shelf }
 
@@ -190,10 +190,7 @@ fn Session.take_step(edit self, step: Step, edit rng: Rng) {
     :delete | :delete_elsewhere => if not before.is_empty() {
       @delete(rng.below(before.size), is_elsewhere: step == :delete_elsewhere)
     }
-    :leave => {
-      tab.click("Timetable")
-      @go(() => tab.click(css(".classes li:first-child a")))
-    }
+    :leave => @go(() => open_class_1(tab))
     :back => if @at > 0 {
       tab.back()
       @at -= 1

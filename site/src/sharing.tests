@@ -76,6 +76,7 @@ test "Hint says when it's too tangled to tell, and offers a Rescue" {
   pick(tab, "PEP PIT PIP BEG")
   tab.click("Hint")
   expect screen(tab).starts_with("It's too tangled for me to tell from here.")
+  if each(false, true) { pick(tab, "BOLL") }
   tab.click("Rescue")
   expect words(tab) == "BOLL MISS POCK PIP TUN BOT BEG TACK PIN PET"
 }

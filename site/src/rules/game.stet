@@ -32,6 +32,8 @@ pub type Game {
   // The next swap on a shortest way home, if the player has asked for it.
   pub readonly hint: Pair? = none,
   pub readonly had_help: Bool = false,
+  // Hint has been asked in this position, and had no swap to give.
+  pub readonly needs_rescue: Bool = false,
   // The lab after each number of swaps, from none to as many as Redo can reach.
   timeline: List<Lab>,
 }
@@ -52,9 +54,10 @@ pub type Game {
     any route: List<Pair> { route.first() == pair and @lab.is_led_home_by(route) }
   }
   claim @hint is none or shows_way_home(@lab)
-  claim not (@needs_rescue() and @lab.is_solved())
+  claim not @needs_rescue or not (@lab.is_solved() or shows_way_home(@lab))
   // The search's advice is never on show for free, and nothing but finishing wipes out the debt.
-  claim @had_help or (@hint is none and @news is not :hinted | :no_way_home | :too_tangled)
+  claim @had_help
+    or (@hint is none and not @needs_rescue and @news is not :hinted | :no_way_home | :too_tangled)
   claim every method { @had_help or not old @had_help or old @lab.is_solved() }
 
 // The swaps that have been made, and then those that Redo would bring back.
@@ -90,6 +93,18 @@ pub fn Game.resume(lesson: Lesson, swaps: [Pair], had_help: Bool) -> Game {
   }
 
   game
+}
+
+// An attempt is saved without what Hint found, so a resumed game takes that from the one that was
+// left. If the help no longer counts, the class has been finished since.
+pub fn Game.recalling(take self, left: Game?) -> Game {
+  claim identical(result, Game { ..self, needs_rescue: result.needs_rescue })
+  claim if left is some(was) and was.lab == @lab and was.had_help == @had_help {
+    result.needs_rescue == (@needs_rescue or was.needs_rescue)
+  }
+
+  is_same_dead_end = left is some(was) and was.needs_rescue and was.lab == @lab and @had_help
+  Game { ..self, needs_rescue: @needs_rescue or is_same_dead_end }
 }
 
 // Everything that a player can do.
@@ -145,8 +160,7 @@ pub fn Game.play(edit self, move: Move) {
 
   // Once Hint has no swap to give, Rescue is offered just until the position changes.
   spec is_asked_in_vain = move == :hint and not was.lab.is_solved() and not shows_way_home(was.lab)
-  claim @needs_rescue()
-    == (@lab.swaps == was.lab.swaps and (was.needs_rescue() or is_asked_in_vain))
+  claim @needs_rescue == (@lab.swaps == was.lab.swaps and (was.needs_rescue or is_asked_in_vain))
 
   // Help is a Hint, or a Rescue that goes back. Every other move is free.
   claim @had_help
@@ -208,6 +222,7 @@ spec fn Game.follows_crossing_out(self, pair: Pair, was: Game) -> Bool {
     and @line() == @lab.swaps
     and @picked is none
     and @hint is none
+    and not @needs_rescue
     and @had_help == was.had_help
 }
 
@@ -255,6 +270,7 @@ fn Game.arrive(edit self, count: Size, news: News) {
   @lab = @timeline[count]
   @picked = none
   @hint = none
+  @needs_rescue = false
   @news = news
 }
 
@@ -289,7 +305,7 @@ fn Game.cross_out(edit self, pair: Pair) {
   for at, other in others {
     invariant identical(game.lesson, @lesson) and game.had_help == @had_help
     invariant game.lab.swaps == others[..at] and game.line() == game.lab.swaps
-    invariant game.picked is none and game.hint is none
+    invariant game.picked is none and game.hint is none and not game.needs_rescue
     invariant every count in 0..at { not @lesson.start().is_led_home_by(others[..count]) }
 
     prove identical(@lesson.start().replayed(others[..at]), some(game.lab))
@@ -322,11 +338,13 @@ fn Game.ask_for_hint(edit self) {
   @had_help = true
   @picked = none
   route = search.shortest_way_home(@lab) catch _ {
+    @needs_rescue = true
     @news = :too_tangled
     return
   }
 
   @hint = route?.first()
+  @needs_rescue = @hint is none
   @news = if @hint is none { :no_way_home } else { :hinted }
 }
 
@@ -370,9 +388,6 @@ pub fn Game.is_stuck(self) -> Bool {
   not @lab.is_solved()
     and (@stranded() is not none or @lab.pairs().all(pair => @lab.after([pair]) is none))
 }
-
-// Hint has been asked here, and had no swap to give.
-pub fn Game.needs_rescue(self) -> Bool { @news is :no_way_home | :too_tangled }
 
 // Each swap so far, with the pair's words before it and after it.
 pub fn Game.log(self) -> List<Entry> {

@@ -7,7 +7,7 @@ import ../keys
 import ../making
 import ../rules/attempts
 import ../rules/catalogue { ClassId }
-import ../rules/game { Move }
+import ../rules/game { Game, Move }
 import ../rules/lab { Pair }
 import ../rules/term { Period }
 import ../saved
@@ -20,8 +20,12 @@ import ./report { Report }
 import ./tape { Tape }
 import ./top_bar { Sheet, Tool, TopBar }
 
+// The games in which Rescue is on offer, by their class's key. The offer outlasts the classroom.
+var dead_ends = Map<Text, Game>()
+
 pub view Classroom(id: ClassId, period: Period) {
-  var game = attempts.resume(saved.attempt_at(id), period.lesson)
+  var game =
+    attempts.resume(saved.attempt_at(id), period.lesson).recalling(@dead_ends.get(id.key()))
   var flying: Pair? = none
   var shows_report = false
   var sheet: Sheet? = none
@@ -56,6 +60,16 @@ pub view Classroom(id: ClassId, period: Period) {
       @game = newer
       @flying = none
       @shows_report = false
+    }
+  }
+
+  task note_dead_end {
+    restart on @game.needs_rescue
+
+    if @game.needs_rescue {
+      @dead_ends[id.key()] = @game
+    } else {
+      _ = @dead_ends.swap_remove(id.key())
     }
   }
 

@@ -13,8 +13,9 @@ table Help | label: Str | icon: icons.Drawing | move: Move? {
 }
 
 pub view Machine(game: Game, tip: Str, on.move: Move, on.next) {
-  live is_lost = game.is_stuck() or game.needs_rescue()
-  live has_refused = game.news is :refused(_, _) | :not_crossed_out(_)
+  live is_lost = game.is_stuck() or game.needs_rescue
+  live is_bad_news = game.is_stuck()
+    or game.news is :refused(_, _) | :not_crossed_out(_) | :no_way_home | :too_tangled
   live help: Help = if game.lab.is_solved() { :next } else if @is_lost { :rescue } else { :hint }
   live jars = in_jars(game)
 
@@ -27,7 +28,7 @@ pub view Machine(game: Game, tip: Str, on.move: Move, on.next) {
   <section class="machine" aria-label="The machine">
     <div class="top"><Apparatus left={@jars.0} right={@jars.1}/></div>
     <div class="cabinet" tabindex="-1">
-      <p id="screen" class="screen" class.alarm={@is_lost or @has_refused} role="status">
+      <p id="screen" class="screen" class.alarm={@is_bad_news} role="status">
         {readout(game, tip)}
       </p>
       <Counters game={game}/>

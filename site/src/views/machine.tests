@@ -1,5 +1,5 @@
 import test_tabs { BrowserTab, css, open_tab }
-import ../playing { counters, cross_out, pick, screen, words }
+import ../playing { counters, cross_out, open_class_1, pick, screen, words }
 
 with test_tabs
 
@@ -138,9 +138,28 @@ test "Rescue stays on offer when a crossing out is refused" {
 
 test "Rescue stays on offer after a look at another class" {
   tab = at_dead_end()
-  tab.click("Timetable")
-  tab.click(css(".classes li:first-child a"))
+  open_class_1(tab)
   expect gold_button(tab) == "Hint"
   tab.back()
   expect words(tab) == "BIG PAN MESS FLOCK" and gold_button(tab) == "Rescue"
+}
+
+test "Rescue goes when the position changes, in any tab, and doesn't come back with it" {
+  set_time_limit(120s)
+  tab = at_dead_end()
+  mover = each(tab, open_tab("/?class=3"))
+  mover.click("Undo")
+  mover.click("Redo")
+  expect gold_button(tab) == "Hint"
+  open_class_1(tab)
+  tab.back()
+  expect words(tab) == "BIG PAN MESS FLOCK" and gold_button(tab) == "Hint"
+}
+
+test "Rescue isn't offered on coming back to a class that another tab has moved on" {
+  tab = at_dead_end()
+  open_class_1(tab)
+  open_tab("/?class=3").click("Undo")
+  tab.back()
+  expect words(tab) == "BEG PAN MISS FLOCK" and gold_button(tab) == "Hint"
 }
