@@ -32,6 +32,10 @@ It's written in Stet, whose pages are experimental. It has only been tried in Ch
 - **"Find teachers" tries only the likeliest teams,** within that same limit, so it may miss one.
 - **A browser has no lock on its storage,** so of two tabs that save within a few milliseconds, one may
   lose that save.
+- **A double click on a ✕ in the maker can remove two rows.**
+- **"Clear the form" doesn't ask,** and an edit that's given up is dropped unasked.
+- **After a reload, an edit that was being tried is kept as a separate class.**
+- **A damaged save shows as an empty My classes.**
 
 ## The rules
 
@@ -119,7 +123,7 @@ Where that was silent, these were decided:
 
 The proofs are about the rules, and not the page. That each button applies the right rule to the right
 class, and that the result is shown and stored, is only tested. Nor is it proved that nothing panics, or
-that the search ends. [REVIEWS.md](REVIEWS.md) lists the known bugs.
+that the search ends. [REVIEWS.md](REVIEWS.md) has what reviewers found.
 
 **The machine**
 
@@ -144,7 +148,10 @@ that the search ends. [REVIEWS.md](REVIEWS.md) lists the known bugs.
   no hint and nothing to redo.
 - In an unfinished class, crossing out is refused exactly when the machine wouldn't take one of the other
   swaps, or they'd get everyone home before the last of them. After a refusal the swaps, the pick, the
-  hint and Redo all stay. That Rescue stays on offer isn't proved.
+  hint and Redo all stay.
+- Rescue never takes back a swap after which Hint would give one.
+- Once Hint has had no swap to give, the game calls for Rescue just until a move changes the position.
+  That the offer outlasts a look at another class is only tested, as is the offer at a plain "Dead end".
 - No move picks a body that the player didn't, and a pick ends at Escape or when the position changes.
 - There are no stars until everyone is home. Then there are three, less one for going over par and
   one for help. A Hint counts as help, and so does a Rescue that goes back. No other move does, and
@@ -172,9 +179,14 @@ that the search ends. [REVIEWS.md](REVIEWS.md) lists the known bugs.
 - Its progress is filed under a name that ignores its title, and that no other class has.
 - Keeping is refused for lack of room just when 20 are kept and the class is neither one of them nor an
   edit of one. That refusal changes nothing.
-- Keeping a class again changes only its title. Keeping an edit also removes the class that it replaces,
-  and no other kept class is touched. It isn't proved that the page knows which Keep is an edit, and of
-  which class, or that a newly kept class gets the stars and attempt of the game that was being played.
+- Keeping a class again changes its title, leaves the better of its stars and those it's given, and changes
+  nothing else. Keeping an edit also removes the class that it replaces, and no other kept class is touched.
+  That the page knows which Keep is an edit, and of which class, is only tested.
+- A game at a class leaves the tab with the better of its stars and that class's best so far, and changes no
+  other's. Catching up with My classes lets go of just the stars that it has matched. That Keep is given the
+  tab's stars and attempt, and that deleting a class forgets them, is only tested.
+- A new class that isn't kept is changed only by typing in its own form, or clearing that. Keeping another
+  class doesn't count as keeping it. That the page shows and types in the right form is only tested.
 - Deleting a class, or saving a game at one, changes no other kept class, stars or attempt.
 - Saving a game at a kept class leaves the better of its stars and the best so far, and an attempt
   that resumes as it was left.
@@ -188,7 +200,7 @@ that ends with everyone home. These are proved, but rest on that check:
 - A class can be played only if it has a legal way home (rule 4), wherever it came from.
 - The teachers who are found give a way home.
 - A hint is the first swap of a way home, for as long as it's on show.
-- After a Rescue there's a way home. How far back it goes isn't proved.
+- After a Rescue there's a way home.
 
 ## What's only tested
 
@@ -200,10 +212,13 @@ that ends with everyone home. These are proved, but rest on that check:
   home-made ones, and from the middle of larger ones. That it gives up only by saying so is tested too.
 - Which mistake the maker shows, and that it shows one just when a class is refused. That a damaged link
   is turned away, and that "Find teachers" usually succeeds. Times were measured by hand: the slowest
-  answer took under a second, and about three with the processor slowed four times.
-- That a Hint is on a shortest way home, that Rescue goes back no further than it must, and that
-  "Dead end" is true. These are tried in all the twelve classes' unfinished positions. In a hard
-  home-made class, Rescue can go back further than it must.
+  single search took under a second, and about three with the processor slowed four times. The slowest Rescue
+  that was found does as much as two and a half of those.
+- That a Hint is on a shortest way home, that Rescue stops at the last position that has any way home, and
+  that "Dead end" is true. These are tried in all the twelve classes' unfinished positions. In a hard
+  home-made class, Rescue also goes back past a position that's too tangled for Hint.
+- That no class or star is lost, kept or not. [sessions.tests](site/src/sessions.tests) draws long sessions
+  of making, editing, playing, keeping and deleting, with Back, Forward, reloads and a second tab.
 - That all twelve classes are offered, and that a seed gives a surprise class. The tests try a sample
   of seeds. All 100,000 that the page draws from were tried by hand, at each level, and are the same
   classes as before the search had a limit.
@@ -229,7 +244,7 @@ hand with no dictionary to check it against, and leaves out rare words on purpos
 | rules/ | Plain types and functions, with all the claims. Read spelling, roll, lab and lesson first |
 | art/ | The portraits, the faces and the machine, in SVG |
 | views/ | The page. classroom.stet holds the game that's being played, and maker.stet the form |
-| saved.stet, making.stet | What's in the browser's storage, and the class that's being made or edited |
+| saved.stet, making.stet | What's in the browser's storage, the stars that await Keep, and the classes being made and edited |
 
 It uses Stet's look, icons, combobox, dialog, shortcuts, toasts and tooltips. Toasts are only for Keep and
 Copy link, since the machine's messages have to stay. It leaves out the combobox's MultiSelect, because

@@ -1,5 +1,8 @@
 # Reviews
 
+Bugs 1 to 5 below have been fixed. The owner has settled every question with no change to the page, except
+that Keep now gives the stars of a game that was left. Bug 6 stands, and is among README.md's limits.
+
 ## 2027-01-09, at 820beaa
 
 I drove the built page in Chromium, by mouse and by touch. 405 random steps in nine classes, shared between
