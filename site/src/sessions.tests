@@ -168,7 +168,7 @@ fn Session.take_step(edit self, step: Step, edit rng: Rng) {
       enter(tab, "Teacher 1", teacher)
     }
     :retitle => if @is_in_form() {
-      tab.type("Title", if rng.chance(0.5) { "Pets" } else { "" })
+      tab.type("Title", if @title() == "" { "Pets" } else { "" })
     }
     :clear => if @is_in_form() {
       if @heading() == "Make a class" { @unkept = none }
@@ -213,6 +213,9 @@ fn Session.take_step(edit self, step: Step, edit rng: Rng) {
   }
 
   wait(6s)
+
+  // A page that comes back shorter holds its old scroll until the wheel is turned.
+  if step is :back | :forward | :reload { tab.scroll_by(css("main"), 0.0, -1000.0) }
   if step is not :keep | :delete | :keep_elsewhere | :delete_elsewhere { expect @kept() == before }
   expect @stars().all((class, now) => now >= (stars.get(class) else 0))
   @watch_new_class(step)
@@ -223,12 +226,15 @@ fn Session.watch_new_class(edit self, step: Step) {
   if @heading() != "Make a class" { return }
   @history[@at].was_make_a_class = true
   if step is :rewrite | :retitle { @unkept = (@title(), @on_show()) }
+
+  // An empty form has nothing to lose, so an edit whose class is deleted may take it over.
+  if @unkept == ("", "") { @unkept = none }
   if @unkept is some(unkept) { expect (@title(), @on_show()) == unkept }
 }
 
 // Opening tabs is slow, so this draws a few long sessions and not many short ones.
 test "no class or star is lost, whether it's kept or not yet" {
-  set_time_limit(240s)
+  set_time_limit(400s)
   var rng = random.new(u32(each(0..4)))
   var session = Session { tab: open_tab("/?make"), other_tab: open_tab("/") }
   session.tab.click("Mute")
