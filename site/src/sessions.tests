@@ -31,6 +31,11 @@ type Step =
   | keep_elsewhere
   | delete_elsewhere
 
+// Some sessions go without these, so that an edit lasts, and often matches another kept class.
+const distractions: List<Step> = [
+  :make, :retitle, :clear, :finish, :delete, :reload, :delete_elsewhere,
+]
+
 // Any step may follow any other, but most often it's one that goes on from it.
 table likely_after(step: Step) -> List<Step> {
   :make or :amend or :clear            => [:rewrite]
@@ -44,9 +49,10 @@ table likely_after(step: Step) -> List<Step> {
   :back                                => [:keep, :back]
 }
 
-fn draw_after(step: Step, edit rng: Rng) -> Step {
+fn draw_after(step: Step, left_out: [Step], edit rng: Rng) -> Step {
   choices: List<Step> = if rng.chance(0.7) { likely_after(step) } else { Step.all }
-  choices[rng.below(choices.size)]
+  drawn = choices.filter(choice => not left_out.has(choice))
+  drawn[rng.below(drawn.size)]
 }
 
 // A page in the tab's history.
@@ -180,7 +186,11 @@ fn Session.take_step(edit self, step: Step, edit rng: Rng) {
     }
     :finish => if not @is_in_form() and @can_keep() { @finish(takes_hint: rng.chance(0.5)) }
     :keep => if @can_keep() { @keep() }
-    :open => if not before.is_empty() { @use_tile(rng.below(before.size), "a") }
+    // The kept class that matches the form is the one that could be mistaken for it.
+    :open => if not before.is_empty() {
+      matching = if @is_in_form() { before.find(@on_show()) } else { none }
+      @use_tile(matching else rng.below(before.size), "a")
+    }
     :amend => if not before.is_empty() {
       number = rng.below(before.size)
       @use_tile(number, "button:first-child")
@@ -235,12 +245,14 @@ fn Session.watch_new_class(edit self, step: Step) {
 // Opening tabs is slow, so this draws a few long sessions and not many short ones.
 test "no class or star is lost, whether it's kept or not yet" {
   set_time_limit(400s)
-  var rng = random.new(u32(each(0..4)))
+  seed = each(0..6)
+  left_out: [Step] = if seed < 4 { [] } else { distractions }
+  var rng = random.new(u32(seed))
   var session = Session { tab: open_tab("/?make"), other_tab: open_tab("/") }
   session.tab.click("Mute")
   var step = Step.make
   for _ in 0..150 {
-    step = draw_after(step, edit rng)
+    step = draw_after(step, left_out, edit rng)
     session.take_step(step, edit rng)
   }
 }
