@@ -1,6 +1,8 @@
 import test_tabs { css, open_tab, wait }
-import ./playing { counters, link_to, pick, screen, words }
 import ./rules/samples { designed }
+import ./steps/classes { link_to, pups_link }
+import ./steps/in_class { counters, follow_hint, pick, screen, words }
+import ./steps/in_timetable { edit_kept }
 
 with test_tabs
 
@@ -57,11 +59,7 @@ test "hints lead through the whole term at par, and on to a surprise" {
   set_time_limit(240s)
   tab = open_tab("/")
   for par in [2, 3, 5, 5, 6, 6, 6, 8, 8, 9, 9, 10] {
-    for _ in 0..par {
-      tab.click("Hint")
-      pick(tab, tab.texts(css(".is-hinted .word")).join(" "))
-    }
-
+    for _ in 0..par { follow_hint(tab) }
     expect screen(tab) == "Everyone is back in the right body!"
     tab.click("Next")
   }
@@ -118,7 +116,8 @@ test "the maker, and a class with the widest title, fit a phone" {
   tab.click("Keep")
   tab.click("Timetable")
   expect not tab.overflows_horizontally(css("dialog, .kept a"))
-  tab.click(css(".kept button", text: "Edit"))
+  tab.click("Close")
+  edit_kept(tab, 1)
   expect not tab.overflows_horizontally(css("html, form"))
   expect tab.bounding_boxes(css("form :is(input, select, button)")).all(box => box.height >= 44.0)
 }
@@ -161,12 +160,8 @@ test "clicking at random never breaks the page" {
 
 test "clicking at random never breaks the maker, or a home-made class" {
   set_time_limit(120s)
-  tab = open_tab(link_to(designed("CAT HOT", "COT HAT", "BIG PUP", 2), title: "Pets"))
+  tab = open_tab(pups_link())
   tab.click("Keep")
-  if each(false, true) {
-    tab.click("Timetable")
-    tab.click("Edit Pets")
-  }
-
+  if each(false, true) { edit_kept(tab, 1) }
   tab.run_random_steps(60)
 }

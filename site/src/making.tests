@@ -1,56 +1,41 @@
 import json
 import test_tabs { BrowserTab, css, open_tab, wait }
-import ./playing {
-  ask, copied_link, counters, cross_out, enter, fill, link_to, open_class_1, go_to_maker, pick,
-  screen, tape, words,
-}
 import ./rules/samples { designed }
 import ./rules/shelf { Kept, Shelf }
 import ./rules/words as word_list
+import ./steps/classes {
+  bells_link, bells_way_home, boats_link, copied_link, make_bells, pups_link, pups_way_home,
+  tab_with_pets_kept,
+}
+import ./steps/in_class {
+  close_report, counters, cross_out, follow_hint, pick, screen, tape, words,
+}
+import ./steps/in_maker { ask, enter, fill, in_form, keep_as }
+import ./steps/in_timetable {
+  delete_kept, edit_kept, go_to_maker, my_classes, open_class_1, open_kept,
+}
 
 with test_tabs
 
-fn with_big() -> Text {
-  link_to(designed("CAT HOT", "COT HAT", "BIG PUP", 2), title: "Pets")
-}
-
-fn with_load() -> Text {
-  link_to(designed("CAT HOT BOAT MEAN", "COT HAT BEAT MOAN", "BAG LOAD", 2), title: "Boats")
-}
-
-const way_home = "COT PUP HAT BIG CUT BAG HIT POP BUG PIP"
-
-// Each kept class's title, par and stars, as the Timetable shows them.
-fn my_classes(tab: BrowserTab) -> List<Text> {
-  tab.click("Timetable")
-  titles = tab.texts(css(".kept strong"))
-  pars = tab.texts(css(".kept small"))
-  listed = List.filled_by(titles.size, at => {
-    "{titles[at]}, {pars[at]}, {tab.count(css(".kept li:nth-child({at + 1}) .earned"))} stars"
-  })
-
-  tab.click("Close")
-  listed
-}
-
 test "a kept class is listed with its best stars, which aren't among the 36" {
   set_time_limit(120s)
-  tab = open_tab(with_big())
+  tab = open_tab(pups_link())
   expect my_classes(tab).is_empty()
   tab.click("Keep")
-  expect my_classes(tab) == ["Pets, par 5, 0 stars"]
-  pick(tab, way_home)
+  expect my_classes(tab) == ["Pups, par 5, 0 stars"]
+  pick(tab, pups_way_home)
   tab.visit("/?class=1")
-  expect my_classes(tab) == ["Pets, par 5, 3 stars"]
+  expect my_classes(tab) == ["Pups, par 5, 3 stars"]
   tab.click("Timetable")
   expect tab.is_visible("0 of 36 stars") and tab.count(css(".kept .class-photo .face")) == 4
+  expect tab.is_visible("Edit Pups")
   tab.click(css(".kept a"))
-  expect tab.address() == with_big() and words(tab) == "COT HAT BIG PUP"
+  expect tab.address() == pups_link() and words(tab) == "COT HAT BIG PUP"
 }
 
 test "keeping a class in the middle of a game keeps the game, its help and its stars" {
   set_time_limit(120s)
-  tab = open_tab(with_big())
+  tab = open_tab(pups_link())
   tab.click("Hint")
   pick(tab, "COT PUP HAT BIG")
   keeps_early = each(true, false)
@@ -63,7 +48,7 @@ test "keeping a class in the middle of a game keeps the game, its help and its s
   if not keeps_early { tab.click("Keep") }
   expect words(tab) == "CAT HOT BIG PUP"
   tab.reload()
-  expect my_classes(tab) == ["Pets, par 5, 2 stars"] and words(tab) == "COT HAT BIG PUP"
+  expect my_classes(tab) == ["Pups, par 5, 2 stars"] and words(tab) == "COT HAT BIG PUP"
 }
 
 test "a crossing out that gets everyone home finishes the class, with par judged on what's left" {
@@ -89,21 +74,20 @@ test "a crossing out that gets everyone home finishes the class, with par judged
 
 test "an attempt at a kept class outlasts 41 surprise classes, and one that isn't kept doesn't" {
   set_time_limit(240s)
-  tab = open_tab(with_load())
+  tab = open_tab(boats_link())
   tab.click("Mute")
   tab.click("Keep")
   pick(tab, "COT BAG")
-  tab.visit(with_big())
+  tab.visit(pups_link())
   pick(tab, "COT PUP")
   for seed in 0..41 {
     tab.visit("/?class=infants-{seed}")
-    tab.click("Hint")
-    pick(tab, tab.texts(css(".is-hinted .word")).join(" "))
+    follow_hint(tab)
   }
 
-  tab.visit(with_load())
+  tab.visit(boats_link())
   expect words(tab) == "CAT HAT BEAT MOAN BOG LOAD"
-  tab.visit(with_big())
+  tab.visit(pups_link())
   expect words(tab) == "COT HAT BIG PUP"
 }
 
@@ -136,7 +120,7 @@ test "a 21st class is refused, but can still be played and shared" {
 
 test "tabs that keep and play at once lose nothing to each other" {
   set_time_limit(120s)
-  (left, right, third) = (open_tab(with_big()), open_tab(with_load()), open_tab(with_big()))
+  (left, right, third) = (open_tab(pups_link()), open_tab(boats_link()), open_tab(pups_link()))
   pick(third, "COT PUP")
   left.click("Keep")
   right.click("Keep")
@@ -145,13 +129,13 @@ test "tabs that keep and play at once lose nothing to each other" {
   expect words(left) == "CUT HIT BAG POP"
   pick(left, "CUT BAG HIT POP BUG PIP")
   third.click("Keep")
-  expect my_classes(right) == ["Pets, par 5, 3 stars", "Boats, par 4, 0 stars"]
-  third.visit(with_load())
+  expect my_classes(right) == ["Pups, par 5, 3 stars", "Boats, par 4, 0 stars"]
+  third.visit(boats_link())
   expect counters(third) == ["2/6", "1", "4"]
 }
 
 test "a page from before classes could be kept can't wipe them out" {
-  tab = open_tab(with_load())
+  tab = open_tab(boats_link())
   tab.click("Keep")
   pick(tab, "COT BAG")
   tab.store(:local, "progress", `{"best":{"1":3},"attempts":{}}`)
@@ -160,7 +144,7 @@ test "a page from before classes could be kept can't wipe them out" {
 }
 
 test "Keep doesn't say that it worked, or lose the attempt, when nothing can be saved" {
-  tab = open_tab(with_load())
+  tab = open_tab(boats_link())
   pick(tab, "COT BAG")
   expect tab.stored(:local, "my-classes") is none
   tab.set_storage_full(true)
@@ -171,44 +155,38 @@ test "Keep doesn't say that it worked, or lose the attempt, when nothing can be 
   expect counters(tab)[1] == "1"
 }
 
-fn edit_class(tab: BrowserTab, title: Str) {
-  tab.click("Timetable")
-  tab.click("Edit {title}")
-  wait(1s)
-}
-
 test "a new title keeps the stars, a new word doesn't, and the old link still opens the old class" {
   set_time_limit(120s)
-  tab = open_tab(with_big())
+  tab = open_tab(pups_link())
   tab.click("Keep")
-  pick(tab, way_home)
-  edit_class(tab, "Pets")
+  pick(tab, pups_way_home)
+  edit_kept(tab, 1)
   expect tab.is_visible("Edit a class") and tab.is_visible("There's a way home. Par is 5.")
   tab.type("Title", "Hats")
   tab.click("Keep")
   expect my_classes(tab) == ["Hats, par 5, 3 stars"]
 
-  if each(false, true) { edit_class(tab, "Hats") }
+  if each(false, true) { edit_kept(tab, 1) }
   enter(tab, "Teacher 1", "BUG")
   expect ask(tab) == "There's a way home. Par is 4."
   tab.click("Keep")
   expect my_classes(tab) == ["Hats, par 4, 0 stars"]
-  tab.visit(with_big())
-  expect words(tab) == "COT HAT BIG PUP" and tab.texts(css(".bar h2")) == ["Pets"]
+  tab.visit(pups_link())
+  expect words(tab) == "COT HAT BIG PUP" and tab.texts(css(".bar h2")) == ["Pups"]
 }
 
 test "an edited class replaces the old one even if it's tried first, and doesn't take its attempt" {
   set_time_limit(120s)
-  tab = open_tab(with_big())
+  tab = open_tab(pups_link())
   tab.click("Keep")
   pick(tab, "COT PUP")
-  edit_class(tab, "Pets")
+  edit_kept(tab, 1)
   enter(tab, "Teacher 1", "BUG")
   _ = ask(tab)
   tab.click("Play")
-  expect my_classes(tab) == ["Pets, par 5, 0 stars"]
+  expect my_classes(tab) == ["Pups, par 5, 0 stars"]
   tab.click("Keep")
-  expect my_classes(tab) == ["Pets, par 4, 0 stars"] and words(tab) == "COT HAT BUG PUP"
+  expect my_classes(tab) == ["Pups, par 4, 0 stars"] and words(tab) == "COT HAT BUG PUP"
 }
 
 test "only the class that was opened with Edit is ever replaced" {
@@ -219,25 +197,17 @@ test "only the class that was opened with Edit is ever replaced" {
   keep_as(tab, "Two", "PAT")
 
   // Two turns into One, and what's kept after that is a class of its own.
-  edit_class(tab, "Two")
+  edit_kept(tab, 2)
   keep_as(tab, "One again", "BAG")
   keep_as(tab, "Three", "MASS")
 
-  // An edit that's given up has no hold on the next class.
-  edit_class(tab, "Three")
+  // An edit of Three that's given up has no hold on the next class.
+  edit_kept(tab, 2)
   go_to_maker(tab)
   expect tab.value("Pupil 1") == ""
   fill(tab, "CAT HOT", "COT HAT", "TAP")
   keep_as(tab, "Four", "TAP")
   expect my_classes(tab).map(line => "{line.cut(',').0}") == ["One again", "Three", "Four"]
-}
-
-fn keep_as(tab: BrowserTab, title: Str, teacher: Str) {
-  tab.type("Title", title)
-  enter(tab, "Teacher 1", teacher)
-  _ = ask(tab)
-  tab.click("Keep")
-  wait(6s)
 }
 
 test "a class that isn't kept yet is still in the maker after a look at another" {
@@ -250,24 +220,19 @@ test "a class that isn't kept yet is still in the maker after a look at another"
 }
 
 test "Delete asks first, and takes just that class" {
-  tab = open_tab(with_big())
+  tab = open_tab(pups_link())
   tab.click("Keep")
-  tab.visit(with_load())
+  tab.visit(boats_link())
   tab.click("Keep")
   tab.click("Timetable")
-  tab.click("Delete Pets")
-  expect tab.is_visible("Delete “Pets”?")
+  tab.click("Delete Pups")
+  expect tab.is_visible("Delete “Pups”?")
   tab.click("Cancel")
-  expect tab.texts(css(".kept strong")) == ["Pets", "Boats"]
-  tab.click("Delete Pets")
+  expect tab.texts(css(".kept strong")) == ["Pups", "Boats"]
+  tab.click("Delete Pups")
   tab.click(css("dialog.confirm .danger"))
   tab.reload()
   expect my_classes(tab) == ["Boats, par 4, 0 stars"]
-}
-
-fn open_kept(tab: BrowserTab, number: Int) {
-  tab.click("Timetable")
-  tab.click(css(".kept li:nth-child({number}) a"))
 }
 
 test "an edit that was left doesn't make Keep on another class delete the edited one" {
@@ -278,8 +243,7 @@ test "an edit that was left doesn't make Keep on another class delete the edited
   keep_as(tab, "", "BAG")
   tab.click("Play")
   pick(tab, "COT BAG HAT BOG")
-  tab.click("Timetable")
-  tab.click(css(".kept li:nth-child(2) button", text: "Edit"))
+  edit_kept(tab, 2)
   enter(tab, "Teacher 1", "TAP")
   open_class_1(tab)
   open_kept(tab, 1)
@@ -317,54 +281,26 @@ test "of the games at one class, only the one that an edit's Play opened replace
 }
 
 fn try_second_as_first(tab: BrowserTab) {
-  tab.click("Timetable")
-  tab.click(css(".kept li:nth-child(2) button", text: "Edit"))
+  edit_kept(tab, 2)
   enter(tab, "Teacher 1", "TAP")
   _ = ask(tab)
   tab.click("Play")
 }
 
-// The form's heading, its title, its pupils, what they wake as, and its teacher.
-fn in_form(tab: BrowserTab) -> Text {
-  fields = ["Title", "Pupil 1", "Pupil 2", "Pupil 1 wakes as", "Pupil 2 wakes as", "Teacher 1"]
-  filled = fields.map(field => tab.value(field)).filter(text => not text.is_empty())
-  "{tab.texts(css(".bar h2")).join(" ")}: {filled.join(" ")}"
-}
-
 const bells_form = "Make a class: Bells BELL PAT BALL PET TEN"
-
-fn with_pets_kept() -> BrowserTab {
-  tab = open_tab("/?make")
-  fill(tab, "CAT HOT", "COT HAT", "TAP")
-  keep_as(tab, "Pets", "TAP")
-  tab
-}
-
-fn make_bells(tab: BrowserTab) {
-  fill(tab, "BELL PAT", "BALL PET", "TEN")
-  tab.type("Title", "Bells")
-  expect ask(tab) == "There's a way home. Par is 2."
-}
-
-fn delete_class(tab: BrowserTab, title: Str) {
-  tab.click("Timetable")
-  tab.click("Delete {title}")
-  tab.click(css("dialog.confirm .danger"))
-  tab.click("Close")
-}
 
 test "a new class stays in the maker while another is edited and kept" {
   set_time_limit(120s)
-  tab = with_pets_kept()
+  tab = tab_with_pets_kept()
   go_to_maker(tab)
   make_bells(tab)
   tab.click("Play")
-  edit_class(tab, "Pets")
+  edit_kept(tab, 1)
   tab.back()
   tab.back()
   expect in_form(tab) == bells_form
 
-  edit_class(tab, "Pets")
+  edit_kept(tab, 1)
   enter(tab, "Teacher 1", "BAG")
   _ = ask(tab)
   tab.click("Play")
@@ -377,9 +313,9 @@ test "a new class stays in the maker while another is edited and kept" {
 
 test "a class that's typed after deleting the one being edited is a new class, and stays" {
   set_time_limit(120s)
-  tab = with_pets_kept()
-  edit_class(tab, "Pets")
-  delete_class(tab, "Pets")
+  tab = tab_with_pets_kept()
+  edit_kept(tab, 1)
+  delete_kept(tab, 1)
   expect in_form(tab) == "Make a class: Pets CAT HOT COT HAT TAP"
   make_bells(tab)
   tab.click("Play")
@@ -388,7 +324,7 @@ test "a class that's typed after deleting the one being edited is a new class, a
 }
 
 test "a new class stays, title and all, even if it has a kept class's words" {
-  tab = with_pets_kept()
+  tab = tab_with_pets_kept()
   tab.type("Title", "Hats")
   open_class_1(tab)
   go_to_maker(tab)
@@ -397,13 +333,13 @@ test "a new class stays, title and all, even if it has a kept class's words" {
 
 test "however an edit ends, a new class that was waiting is still there" {
   set_time_limit(120s)
-  tab = with_pets_kept()
+  tab = tab_with_pets_kept()
   keep_as(tab, "Hats", "BAG")
   make_bells(tab)
-  edit_class(tab, "Pets")
+  edit_kept(tab, 1)
   match each("deleted", "deleted elsewhere", "cleared", "merged", "given up", "gone back") {
-    "deleted" => delete_class(tab, "Pets")
-    "deleted elsewhere" => delete_class(open_tab("/"), "Pets")
+    "deleted" => delete_kept(tab, 1)
+    "deleted elsewhere" => delete_kept(open_tab("/"), 1)
     "cleared" => tab.double_click("Clear the form")
     "merged" => keep_as(tab, "Hats", "BAG")
     "given up" => go_to_maker(tab)
@@ -425,8 +361,8 @@ test "Make a class gives an empty form once the new class has been kept, from ei
 
 test "after a reload, an edit's form is for a new class, and its trial is kept as a separate one" {
   set_time_limit(120s)
-  tab = with_pets_kept()
-  edit_class(tab, "Pets")
+  tab = tab_with_pets_kept()
+  edit_kept(tab, 1)
   enter(tab, "Teacher 1", "BAG")
   _ = ask(tab)
   tab.click("Play")
@@ -438,12 +374,6 @@ test "after a reload, an edit's form is for a new class, and its trial is kept a
   tab.reload()
   expect in_form(tab) == "Make a class: " and tab.address() == "/?make"
 }
-
-fn bells_link() -> Text {
-  link_to(designed("BELL PAT", "BALL PET", "TEN", 1), title: "Bells")
-}
-
-const bells_way_home = "BALL TEN TAN PET"
 
 test "Keep in the maker gives the stars of a trial" {
   tab = open_tab("/?make")
@@ -473,8 +403,7 @@ test "Keep gives the stars to a class that another tab kept first, and never low
   (maker, second) = (open_tab("/?make"), open_tab(bells_link()))
   make_bells(maker)
   pick(second, bells_way_home)
-  wait(2s)
-  second.click("Close")
+  close_report(second)
   maker.click("Keep")
   second.click("Keep")
   expect my_classes(maker) == ["Bells, par 2, 3 stars"]
@@ -488,10 +417,9 @@ test "stars that were deleted with a class stay deleted, in whichever tab that w
   keeps_first = each(false, true)
   if keeps_first { tab.click("Keep") }
   pick(tab, bells_way_home)
-  wait(2s)
-  tab.click("Close")
+  close_report(tab)
   if not keeps_first { tab.click("Keep") }
-  delete_class(each(tab, other), "Bells")
+  delete_kept(each(tab, other), 1)
   tab.click("Keep")
   expect my_classes(tab) == ["Bells, par 2, 0 stars"]
 }
@@ -500,11 +428,10 @@ test "stars that My classes never had are deleted only by the tab that earned th
   set_time_limit(120s)
   (tab, other) = (open_tab(bells_link()), open_tab(bells_link()))
   pick(tab, bells_way_home)
-  wait(2s)
-  tab.click("Close")
+  close_report(tab)
   other.click("Keep")
   (deleter, stars) = each((tab, 0), (other, 3))
-  delete_class(deleter, "Bells")
+  delete_kept(deleter, 1)
   tab.click("Keep")
   expect my_classes(tab) == ["Bells, par 2, {stars} stars"]
 }
@@ -516,8 +443,7 @@ test "stars outlast a worse game, and a Keep that couldn't be saved" {
   tab.click("Restart")
   tab.click("Hint")
   pick(tab, bells_way_home)
-  wait(2s)
-  tab.click("Close")
+  close_report(tab)
   tab.set_storage_full(true)
   tab.click("Keep")
   tab.set_storage_full(false)

@@ -1,8 +1,8 @@
 import random { Rng }
 import test_tabs { BrowserTab, css, open_tab, wait }
-import ./playing { cross_out, pick, words }
 import ./rules/game { Move }
 import ./rules/samples { timetabled }
+import ./steps/in_class { cross_out, pick, words }
 
 with test_tabs
 

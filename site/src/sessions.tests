@@ -2,10 +2,13 @@
 // step, nothing of theirs may have gone unless they asked for that.
 import json
 import random { Rng }
-import test_tabs { BrowserTab, css, open_tab, wait }
-import ./playing { ask, enter, fill, go_to_maker, link_to, open_class_1 }
+import test_tabs { BrowserTab, css, open_tab }
 import ./rules/samples { designed }
 import ./rules/shelf { Shelf }
+import ./steps/classes { link_to }
+import ./steps/in_class { close_report }
+import ./steps/in_maker { ask, enter, fill, let_toasts_go }
+import ./steps/in_timetable { delete_kept, edit_kept, go_to_maker, open_class_1, open_kept }
 
 with test_tabs
 
@@ -139,8 +142,7 @@ fn Session.finish(edit self, takes_hint: Bool) {
   if @tab.is_enabled("Restart") { @tab.click("Restart") }
   if takes_hint { @tab.click("Hint") }
   for seat in [0, 2, 1, 2] { @tab.click(css("#seat-{seat}")) }
-  wait(2s)
-  @tab.click("Close")
+  close_report(@tab)
   class = @on_show()
   @best[class] = max(@best.get(class) else 0, if takes_hint { 2 } else { 3 })
 }
@@ -151,17 +153,8 @@ fn Session.delete(edit self, number: Int, is_elsewhere: Bool) {
 
   // Another tab can delete only the stars that My classes has.
   if not is_elsewhere or @stars()[class] >= (@best.get(class) else 0) { @best[class] = 0 }
-  tab.click("Timetable")
-  tab.click(css(".kept li:nth-child({number + 1}) button", text: "Delete"))
-  tab.click(css("dialog.confirm .danger"))
-  tab.click("Close")
+  delete_kept(tab, number + 1)
   expect @kept() == before.filter(other => other != class)
-}
-
-fn Session.use_tile(edit self, number: Int, control: Str) {
-  tab = @tab
-  tab.click("Timetable")
-  @go(() => tab.click(css(".kept li:nth-child({number + 1}) {control}")))
 }
 
 fn Session.take_step(edit self, step: Step, edit rng: Rng) {
@@ -189,11 +182,12 @@ fn Session.take_step(edit self, step: Step, edit rng: Rng) {
     // The kept class that matches the form is the one that could be mistaken for it.
     :open => if not before.is_empty() {
       matching = if @is_in_form() { before.find(@on_show()) } else { none }
-      @use_tile(matching else rng.below(before.size), "a")
+      number = matching else rng.below(before.size)
+      @go(() => open_kept(tab, number + 1))
     }
     :amend => if not before.is_empty() {
       number = rng.below(before.size)
-      @use_tile(number, "button:first-child")
+      @go(() => edit_kept(tab, number + 1))
       @edits_begun += 1
       @edited = before[number]
     }
@@ -222,7 +216,7 @@ fn Session.take_step(edit self, step: Step, edit rng: Rng) {
     }
   }
 
-  wait(6s)
+  let_toasts_go()
 
   // A page that comes back shorter holds its old scroll until the wheel is turned.
   if step is :back | :forward | :reload { tab.scroll_by(css("main"), 0.0, -1000.0) }

@@ -1,6 +1,7 @@
 import test_tabs { css, open_tab, wait }
-import ./playing { copied_link, counters, link_to, pick, screen, words }
 import ./rules/samples { designed }
+import ./steps/classes { copied_link, link_to, pups_way_home }
+import ./steps/in_class { counters, follow_hint, pick, screen, words }
 
 with test_tabs
 
@@ -18,7 +19,7 @@ test "a link opens its class in a fresh browser, and it plays by the usual rules
 
   friend = open_tab(link, browser: "friend")
   expect friend.texts(css(".bar h2")) == [title] and words(friend) == "COT HAT BIG PUP"
-  pick(friend, "COT PUP HAT BIG CUT BAG HIT POP BUG PIP")
+  pick(friend, pups_way_home)
   wait(2s)
   expect friend.count(css(".marks .earned")) == 3
   friend.click("Next class")
@@ -92,10 +93,6 @@ test "in a hard class, Rescue takes back only the swap that was a mistake" {
   tab.click("Rescue")
   expect screen(tab) == "I've turned the clock back 1 swap."
   expect words(tab) == "BUG POP SING BED TILL HAT FALL STICK FLECK RAD"
-  for _ in 0..8 {
-    tab.click("Hint")
-    pick(tab, tab.texts(css(".is-hinted .word")).join(" "))
-  }
-
+  for _ in 0..8 { follow_hint(tab) }
   expect screen(tab) == "Everyone is back in the right body!"
 }

@@ -1,6 +1,7 @@
 // Small classes for the tests of the rules.
 import random { Rng }
 import ./design { Design, Sleeper }
+import ./game { Game }
 import ./lab { Pair }
 import ./lesson { Lesson }
 import ./roll { Roll, Seat }
@@ -17,6 +18,14 @@ pub fn pair(a: Seat, b: Seat) -> Pair { Pair.between(a, b) else panic("a pair ta
 
 pub fn timetabled(number: Int) -> Lesson {
   term.period(number)?.lesson else panic("class {number} isn't offered")
+}
+
+// A game in which these seats have been picked in turn, after a Hint if it takes one.
+pub fn played(lesson: Lesson, seats: [Seat], takes_hint: Bool = false) -> Game {
+  var game = Game(lesson)
+  if takes_hint { game.play(:hint) }
+  for seat in seats { game.play(:pick(seat)) }
+  game
 }
 
 // It has a way home. But if PEP swaps with PIT and then with BEG, that's too tangled to rule out.

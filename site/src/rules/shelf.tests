@@ -1,15 +1,12 @@
 import ./lesson { Lesson }
-import ./samples { designed }
+import ./samples { designed, played }
 import ./words
 
 fn with_teacher(teacher: Str) -> Design { designed("CAT HOT", "COT HAT", teacher, 1) }
 
-fn played(seats: [Size], takes_hint: Bool = false) -> Game {
+fn bag_lesson() -> Lesson {
   roll = with_teacher("BAG").roll() else panic("it's fair")
-  var game = Game(Lesson.of(roll) else panic("its par is 2"))
-  if takes_hint { game.play(:hint) }
-  for seat in seats { game.play(:pick(seat)) }
-  game
+  Lesson.of(roll) else panic("its par is 2")
 }
 
 fn Shelf.put(edit self, teacher: Str, title: Str = "", from: Str? = none) -> Bool {
@@ -35,10 +32,10 @@ fn Shelf.summary(self) -> List<(Text, Text, Int, Int)> {
 fn begun() -> Shelf {
   var shelf = Shelf()
   expect shelf.put("BAG", title: "First") and shelf.put("PAT", title: "Second")
-  for game in [played([0, 2, 1, 2]), played([0, 2, 1, 2], takes_hint: true), played([0, 2])] {
-    shelf.record(with_teacher("BAG"), game)
-  }
-
+  (design, lesson) = (with_teacher("BAG"), bag_lesson())
+  shelf.record(design, played(lesson, [0, 2, 1, 2]))
+  shelf.record(design, played(lesson, [0, 2, 1, 2], takes_hint: true))
+  shelf.record(design, played(lesson, [0, 2]))
   shelf
 }
 
@@ -52,7 +49,7 @@ test "an edited class replaces the old one, and takes nothing from it" {
   var shelf = begun()
   expect shelf.put("BOG", title: "First", from: "BAG")
   expect shelf.summary() == [("PAT", "Second", 0, 0), ("BOG", "First", 0, 0)]
-  expect shelf.record(with_teacher("BAG"), played([0, 2])) fails :not_kept
+  expect shelf.record(with_teacher("BAG"), played(bag_lesson(), [0, 2])) fails :not_kept
 }
 
 test "editing one class into another that's kept doesn't cost that one its stars" {

@@ -1,5 +1,5 @@
 import test_tabs { BoundingBox, css, open_tab, wait }
-import ../playing { pick }
+import ../steps/in_class { pick }
 
 with test_tabs
 

@@ -1,5 +1,6 @@
 import test_tabs { BrowserTab, css, open_tab }
-import ../playing { counters, cross_out, open_class_1, pick, screen, words }
+import ../steps/in_class { counters, cross_out, gold_button, pick, screen, words }
+import ../steps/in_timetable { open_class_1 }
 
 with test_tabs
 
@@ -106,8 +107,6 @@ test "the machine names whoever has got home" {
   pick(tab, "BALL HILL HALL FIN")
   expect screen(tab) == "Zap! HILL is home. Now what about FAN?"
 }
-
-fn gold_button(tab: BrowserTab) -> Text { tab.texts(css(".help")).join(" ") }
 
 fn at_dead_end() -> BrowserTab {
   tab = open_tab("/?class=3")

@@ -1,5 +1,8 @@
 import test_tabs { BrowserTab, css, open_tab, wait }
-import ../playing { ask, copied_link, counters, enter, fill, go_to_maker, pick, screen, words }
+import ../steps/classes { copied_link }
+import ../steps/in_class { counters, follow_hint, screen, words }
+import ../steps/in_maker { ask, enter, fill }
+import ../steps/in_timetable { go_to_maker }
 
 with test_tabs
 
@@ -117,11 +120,7 @@ test "Find teachers leaves the pupils alone, and gives a class that can be finis
   teacher = tab.value("Teacher 1")
   tab.click("Play")
   expect words(tab) == "BEAT MOAN {teacher}"
-  for _ in 0..2 {
-    tab.click("Hint")
-    pick(tab, tab.texts(css(".is-hinted .word")).join(" "))
-  }
-
+  for _ in 0..2 { follow_hint(tab) }
   expect screen(tab) == "Everyone is back in the right body!"
 }
 

@@ -1,5 +1,5 @@
 import test_tabs { css, open_tab, wait }
-import ../playing { pick, words }
+import ../steps/in_class { follow_hint, pick, words }
 
 with test_tabs
 
@@ -48,11 +48,7 @@ test "a longer way home misses the star for par" {
 
 test "a surprise class leads on to another of its level" {
   tab = open_tab("/?class=infants-0")
-  for _ in 0..5 {
-    tab.click("Hint")
-    pick(tab, tab.texts(css(".is-hinted .word")).join(" "))
-  }
-
+  for _ in 0..5 { follow_hint(tab) }
   wait(2s)
   expect tab.texts(css("figcaption .letters")) == ["STIFF", "BURN", "BALL"]
   tab.click("Next class")

@@ -1,6 +1,7 @@
 import test_tabs { BrowserTab, css, open_blank_tab, open_tab, wait }
-import ../playing { counters, cross_out, link_to, pick, screen, tape, words }
 import ../rules/samples { designed }
+import ../steps/classes { link_to }
+import ../steps/in_class { counters, cross_out, pick, screen, tape, words }
 
 with test_tabs
 

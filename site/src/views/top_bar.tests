@@ -1,5 +1,5 @@
 import test_tabs { css, open_tab, wait }
-import ../playing { pick, words }
+import ../steps/in_class { pick, words }
 
 with test_tabs
 
