@@ -1,7 +1,8 @@
-import test_tabs { css, open_tab, wait }
+// The page as a whole: its addresses, its keys, phones, and clicking at random.
+import test_tabs { css, open_tab }
 import ./rules/samples { designed }
 import ./steps/classes { link_to, pups_link }
-import ./steps/in_class { counters, follow_hint, pick, screen, words }
+import ./steps/in_class { counters, pick, screen, words }
 import ./steps/in_timetable { edit_kept }
 
 with test_tabs
@@ -22,51 +23,6 @@ test "a surprise link opens the class that it always has" {
     and counters(tab) == ["4/8", "0", "7"]
   tab.visit("/?class=seniors-99999")
   expect words(tab) == "MOON BOUT LOAD BOAST BREAD DEER CREEK FAIL PEER"
-}
-
-test "an unfinished class is still there after a reload, and can be undone" {
-  tab = open_tab("/?class=3")
-  pick(tab, "BEG MISS PAN MESS")
-  tab.visit("/?class=1")
-  expect words(tab) == "BALL PET TEN"
-  tab.visit("/?class=3")
-  tab.reload()
-  expect words(tab) == "BIG PEN MASS FLOCK"
-  tab.click("Restart")
-  expect words(tab) == "BEG PAN MISS FLOCK"
-}
-
-test "the next visit starts at the first unfinished class" {
-  tab = open_tab("/")
-  pick(tab, "BALL TEN TAN PET")
-  expect words(tab) == "BELL PAT TEN"
-  tab.reload()
-  expect words(tab) == "CHAMP DIG BOT CUT MOSS"
-}
-
-test "a saved attempt that breaks the rules is dropped" {
-  tab = open_tab("/")
-  tab.store(
-    :local,
-    "progress",
-    `{"attempts":{"1":{"swaps":[{"first":0,"second":1}],"had_help":false}}}`,
-  )
-  tab.reload()
-  expect words(tab) == "BALL PET TEN" and counters(tab) == ["1/3", "0", "2"]
-}
-
-test "hints lead through the whole term at par, and on to a surprise" {
-  set_time_limit(240s)
-  tab = open_tab("/")
-  for par in [2, 3, 5, 5, 6, 6, 6, 8, 8, 9, 9, 10] {
-    for _ in 0..par { follow_hint(tab) }
-    expect screen(tab) == "Everyone is back in the right body!"
-    tab.click("Next")
-  }
-
-  expect tab.address().contains("class=seniors-")
-  tab.click("Timetable")
-  expect tab.is_visible("24 of 36 stars")
 }
 
 test "the keys unpick, undo and redo, but not from behind a dialog" {
@@ -120,37 +76,6 @@ test "the maker, and a class with the widest title, fit a phone" {
   edit_kept(tab, 1)
   expect not tab.overflows_horizontally(css("html, form"))
   expect tab.bounding_boxes(css("form :is(input, select, button)")).all(box => box.height >= 44.0)
-}
-
-test "two tabs that play at once both keep their stars" {
-  (left, right) = (open_tab("/?class=1"), open_tab("/?class=2"))
-  pick(left, "BALL TEN")
-  pick(right, "DIG MOSS")
-  pick(left, "TAN PET")
-  pick(right, "CHAMP MISS BOT MASS")
-  left.click("Timetable")
-  expect left.is_visible("6 of 36 stars")
-}
-
-test "a hint in one tab costs its star in another that has the same class open" {
-  (left, right) = (open_tab("/?class=1"), open_tab("/?class=1"))
-  left.click("Hint")
-  pick(right, "BALL TEN")
-  if each(false, true) { right.reload() }
-  pick(right, "TAN PET")
-  wait(2s)
-  expect right.texts(css(".marks li:not(:has(.earned))")) == ["The machine helped"]
-  left.click("Timetable")
-  expect left.is_visible("2 of 36 stars")
-}
-
-test "a tab that was left open doesn't wipe out the swaps made in another" {
-  (stale, busy) = (open_tab("/?class=3"), open_tab("/?class=3"))
-  pick(busy, "PAN MISS BEG FLOCK BOG MASS")
-  busy.close()
-  stale.click("Hint")
-  stale.reload()
-  expect words(stale) == "BAG PIN MOSS FLECK"
 }
 
 test "clicking at random never breaks the page" {

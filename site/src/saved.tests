@@ -1,33 +1,77 @@
-import random { Rng }
-import test_tabs { BrowserTab, css, open_tab, wait }
-import ./rules/game { Move }
-import ./rules/samples { timetabled }
-import ./steps/in_class { cross_out, pick, words }
+// What outlasts a reload, and what happens when it can't be saved or read.
+import test_tabs { css, open_tab }
+import ./rules/samples { designed }
+import ./steps/classes { boats_link, link_to, pups_link }
+import ./steps/in_class { counters, follow_hint, pick, words }
+import ./steps/in_timetable { my_classes }
 
 with test_tabs
 
-test "a class that's finished in one tab starts afresh in the other, without its hint" {
-  (left, right) = (open_tab("/?class=1"), open_tab("/?class=1"))
-  left.click("Hint")
-  pick(left, "BALL TEN TAN PET")
-  wait(2s)
-  expect left.is_visible("The machine helped") and words(right) == "BALL PET TEN"
-
-  // The finished tab joins in, or Play again there would wipe out this swap.
-  pick(right, "BALL TEN")
-  expect words(left) == "BELL PET TAN" and left.count(css("dialog")) == 0
-  pick(right, "TAN PET")
-  wait(2s)
-  expect right.is_visible("All your own work")
+test "an unfinished class is still there after a reload, and can be undone" {
+  tab = open_tab("/?class=3")
+  pick(tab, "BEG MISS PAN MESS")
+  tab.visit("/?class=1")
+  expect words(tab) == "BALL PET TEN"
+  tab.visit("/?class=3")
+  tab.reload()
+  expect words(tab) == "BIG PEN MASS FLOCK"
+  tab.click("Restart")
+  expect words(tab) == "BEG PAN MISS FLOCK"
 }
 
-test "playing another class elsewhere leaves a tab's pick and its Redo alone" {
-  (left, right) = (open_tab("/?class=1"), open_tab("/?class=2"))
-  pick(left, "BALL TEN")
-  left.click("Undo")
-  pick(left, "PET")
-  pick(right, "DIG MOSS")
-  expect left.texts(css("[aria-pressed=true] .word")) == ["PET"] and not left.is_disabled("Redo")
+test "the next visit starts at the first unfinished class" {
+  tab = open_tab("/")
+  pick(tab, "BALL TEN TAN PET")
+  expect words(tab) == "BELL PAT TEN"
+  tab.reload()
+  expect words(tab) == "CHAMP DIG BOT CUT MOSS"
+}
+
+test "an attempt belongs to the class, whatever title its link has" {
+  design = designed("CAT HOT", "COT HAT", "BIG PUP", 2)
+  tab = open_tab(link_to(design, title: "One"))
+  pick(tab, "COT PUP")
+  tab.visit(link_to(design, title: "Two"))
+  expect words(tab) == "CUT HAT BIG POP" and counters(tab) == ["1/4", "1", "5"]
+}
+
+test "an attempt at a kept class outlasts 41 surprise classes, and one that isn't kept doesn't" {
+  set_time_limit(240s)
+  tab = open_tab(boats_link())
+  tab.click("Mute")
+  tab.click("Keep")
+  pick(tab, "COT BAG")
+  tab.visit(pups_link())
+  pick(tab, "COT PUP")
+  for seed in 0..41 {
+    tab.visit("/?class=infants-{seed}")
+    follow_hint(tab)
+  }
+
+  tab.visit(boats_link())
+  expect words(tab) == "CAT HAT BEAT MOAN BOG LOAD"
+  tab.visit(pups_link())
+  expect words(tab) == "COT HAT BIG PUP"
+}
+
+test "a saved attempt that breaks the rules is dropped" {
+  tab = open_tab("/")
+  tab.store(
+    :local,
+    "progress",
+    `{"attempts":{"1":{"swaps":[{"first":0,"second":1}],"had_help":false}}}`,
+  )
+  tab.reload()
+  expect words(tab) == "BALL PET TEN" and counters(tab) == ["1/3", "0", "2"]
+}
+
+test "a page from before classes could be kept can't wipe them out" {
+  tab = open_tab(boats_link())
+  tab.click("Keep")
+  pick(tab, "COT BAG")
+  tab.store(:local, "progress", `{"best":{"1":3},"attempts":{}}`)
+  tab.reload()
+  expect my_classes(tab) == ["Boats, par 4, 0 stars"] and counters(tab)[1] == "1"
 }
 
 test "a class can be played to the end when nothing can be saved" {
@@ -40,48 +84,14 @@ test "a class can be played to the end when nothing can be saved" {
   expect words(tab) == "CHIMP DOG BAT CUT MOSS"
 }
 
-// Opening tabs is slow, so this draws a few long sessions and not many short ones.
-test "two tabs on one class play one game between them" {
-  set_time_limit(120s)
-  class = each(1, 2, 5)
-  var rng = random.new(u32(class)), game = Game(timetabled(class))
-  tabs = [open_tab("/?class={class}"), open_tab("/?class={class}")]
-  for _ in 0..30 {
-    tab = tabs[rng.below(2)]
-    take_turn(tab, edit game, edit rng)
-    if game.lab.is_solved() {
-      expect words(tab) == game.lab.words.join(" ")
-      press(tab, "Restart", :start_again, edit game)
-    }
-
-    expect tabs.all(either => words(either) == game.lab.words.join(" "))
-  }
-}
-
-// Does something in the tab, and the same in the game that both tabs should be showing.
-fn take_turn(tab: BrowserTab, edit game: Game, edit rng: Rng) {
-  match rng.below(9) {
-    0 => if game.can_undo() { press(tab, "Undo", :undo, edit game) }
-    1 => if game.can_undo() { press(tab, "Restart", :start_again, edit game) }
-    2 => if tab.is_visible("Hint") { press(tab, "Hint", :hint, edit game) }
-    3 => tab.reload()
-    4 => if game.can_undo() {
-      at = rng.below(game.lab.swaps.size)
-      cross_out(tab, at + 1)
-      game.play(:cross_out(game.lab.swaps[at]))
-    }
-    else => {
-      fair = game.lab.pairs().filter(pair => game.lab.after([pair]) is not none)
-      pair = rng.choice(fair) else return
-      for seat in [pair.first, pair.second] {
-        tab.click(css("#seat-{seat}"))
-        game.play(:pick(seat))
-      }
-    }
-  }
-}
-
-fn press(tab: BrowserTab, button: Str, move: Move, edit game: Game) {
-  tab.click(button)
-  game.play(move)
+test "Keep doesn't say that it worked, or lose the attempt, when nothing can be saved" {
+  tab = open_tab(boats_link())
+  pick(tab, "COT BAG")
+  expect tab.stored(:local, "my-classes") is none
+  tab.set_storage_full(true)
+  tab.click("Keep")
+  expect tab.is_visible("Your changes couldn't be saved on this device.")
+  expect tab.count(css(".toast")) == 0
+  tab.reload()
+  expect counters(tab)[1] == "1"
 }

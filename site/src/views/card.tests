@@ -3,6 +3,10 @@ import ../steps/in_class { pick }
 
 with test_tabs
 
+fn is_within(inner: BoundingBox, outer: BoundingBox) -> Bool {
+  inner.x >= outer.x and inner.x + inner.width <= outer.x + outer.width
+}
+
 test "the first class starts just after the accident" {
   tab = open_tab("/")
   expect tab.texts(css(".word")) == ["BALL", "PET", "TEN"]
@@ -56,10 +60,6 @@ test "a card shows its face, what fits it, who it has met and what stops it" {
     "SAIP isn't listed", "SOUL + PAIR", "SEAL + BAIT", "Too few goggles", "SEEL isn't listed",
     "Too few goggles",
   ]
-}
-
-fn is_within(inner: BoundingBox, outer: BoundingBox) -> Bool {
-  inner.x >= outer.x and inner.x + inner.width <= outer.x + outer.width
 }
 
 test "long words and forecasts stay on their cards, and hide no face or clue" {

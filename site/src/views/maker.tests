@@ -14,6 +14,10 @@ fn marked(tab: BrowserTab) -> List<Text> {
   tab.texts(css(".mistake")).filter(text => not text.is_empty())
 }
 
+fn press_all(tab: BrowserTab, keys: Str) {
+  for key in keys.words() { tab.press(key) }
+}
+
 test "a class can be played, kept or shared only while it has a par" {
   tab = open_tab("/")
   go_to_maker(tab)
@@ -174,8 +178,4 @@ test "a class can be made from the suggestions, by the keyboard alone" {
   expect tab.is_visible("There's a way home. Par is 2.")
   tab.press_in("Play", "enter")
   expect words(tab) == "COT HAT BAG"
-}
-
-fn press_all(tab: BrowserTab, keys: Str) {
-  for key in keys.words() { tab.press(key) }
 }

@@ -1,4 +1,6 @@
 import test_tabs { css, open_tab, wait }
+import ../rules/samples { designed }
+import ../steps/classes { link_to }
 import ../steps/in_class { follow_hint, pick, words }
 
 with test_tabs
@@ -53,4 +55,13 @@ test "a surprise class leads on to another of its level" {
   expect tab.texts(css("figcaption .letters")) == ["STIFF", "BURN", "BALL"]
   tab.click("Next class")
   expect tab.address().contains("class=infants-") and tab.count(css(".body:not(.is-home)")) == 3
+}
+
+test "the report doesn't cover the Timetable that Next has opened" {
+  tab = open_tab(link_to(designed("CAT HOT", "COT HAT", "BAG", 1)))
+  expect tab.texts(css(".bar h2")) == ["Home-made class"]
+  pick(tab, "COT BAG BOG HAT")
+  tab.click("Next")
+  wait(2s)
+  expect tab.texts(css("dialog h2")) == ["Timetable"]
 }

@@ -2,8 +2,36 @@ import test_tabs { BrowserTab, css, open_blank_tab, open_tab, wait }
 import ../rules/samples { designed }
 import ../steps/classes { link_to }
 import ../steps/in_class { counters, cross_out, pick, screen, tape, words }
+import ../steps/in_maker { ask, fill }
+import ../steps/in_timetable { my_classes }
 
 with test_tabs
+
+fn phone(address: Str, width: Int, height: Int) -> BrowserTab {
+  tab = open_blank_tab()
+  tab.add_touch_screen()
+  tab.resize(width, height)
+  tab.visit(address)
+  tab
+}
+
+fn tap_cards(tab: BrowserTab, words: Str) {
+  for word in words.words() { tab.tap(css(".body[aria-label$=' {word}']")) }
+}
+
+fn shows_answer(tab: BrowserTab, height: Int) -> Bool {
+  box = tab.bounding_box(css(".screen"))
+  box.y >= 0.0 and box.y + box.height <= F64(height)
+}
+
+fn press_by_keys(tab: BrowserTab, label: Str, step: Str) {
+  for _ in 0..20 {
+    if tab.is_focused(label) { return tab.press("enter") }
+    tab.press(step)
+  }
+
+  panic("the keys don't reach {label}")
+}
 
 test "a swap that's crossed out goes, and the others make new words" {
   tab = open_tab("/?class=2")
@@ -71,6 +99,27 @@ test "crossing out ends a hint" {
   expect tab.count(css(".is-hinted")) == 0
 }
 
+test "a crossing out that gets everyone home finishes the class, with par judged on what's left" {
+  set_time_limit(120s)
+  tab = open_tab("/?make")
+  fill(tab, "CAT HOT", "COT HAT", "BAG PIN PUP", goggles: 3)
+  tab.type("Title", "Pets")
+  _ = ask(tab)
+  tab.click("Keep")
+  tab.click("Play")
+  pick(tab, "PIN PUP COT BAG HAT BOG")
+  expect tab.count(css(".tape button")) == 3
+  cross_out(tab, 1)
+  expect words(tab) == "CAT HOT BAG PIN PUP" and counters(tab) == ["5/5", "2", "2"]
+  expect screen(tab)
+    == "I've crossed out the swap of PIN and PUP. Everyone is back in the right body!"
+  expect tape(tab).size == 2 and tab.count(css(".tape button")) == 0
+  wait(2s)
+  expect tab.is_visible("2 swaps, the fewest possible") and tab.count(css(".marks .earned")) == 3
+  tab.click("Close")
+  expect my_classes(tab) == ["Pets, par 2, 3 stars"]
+}
+
 test "the machine names the swap that was crossed out at a dead end too" {
   tab = open_tab("/?class=2")
   pick(tab, "BOT CUT CHAMP COT")
@@ -109,23 +158,6 @@ test "the machine says why a swap can't be crossed out, and the attempt stays as
   expect (words(tab), tape(tab)) == before
 }
 
-fn phone(address: Str, width: Int, height: Int) -> BrowserTab {
-  tab = open_blank_tab()
-  tab.add_touch_screen()
-  tab.resize(width, height)
-  tab.visit(address)
-  tab
-}
-
-fn tap_cards(tab: BrowserTab, words: Str) {
-  for word in words.words() { tab.tap(css(".body[aria-label$=' {word}']")) }
-}
-
-fn shows_answer(tab: BrowserTab, height: Int) -> Bool {
-  box = tab.bounding_box(css(".screen"))
-  box.y >= 0.0 and box.y + box.height <= F64(height)
-}
-
 test "a swap can be crossed out by touch, with the phone either way up" {
   (width, height) = each((390, 800), (800, 380))
   tab = phone("/?class=2", width, height)
@@ -151,15 +183,6 @@ test "a long tape of long words fits a phone, and an answer from its far end is 
   wait(1s)
   tab.tap("Cross out swap 7, CURE and POTTER")
   expect tape(tab).size == 6 and shows_answer(tab, height)
-}
-
-fn press_by_keys(tab: BrowserTab, label: Str, step: Str) {
-  for _ in 0..20 {
-    if tab.is_focused(label) { return tab.press("enter") }
-    tab.press(step)
-  }
-
-  panic("the keys don't reach {label}")
 }
 
 test "a swap can be crossed out by keyboard alone, and the focus stays on the tape" {
