@@ -1,9 +1,11 @@
 // Editing a kept class: which Keep replaces it, and how the edit ends.
 import test_tabs { BrowserTab, css, open_tab }
-import ./steps/classes { pups_link, pups_way_home, tab_with_pets_kept }
+import ./steps/classes { make_bells, pups_link, pups_way_home, tab_with_pets_kept }
 import ./steps/in_class { pick, words }
 import ./steps/in_maker { ask, enter, fill, in_form, keep_as }
-import ./steps/in_timetable { edit_kept, go_to_maker, my_classes, open_class_1, open_kept }
+import ./steps/in_timetable {
+  delete_kept, edit_kept, go_to_maker, my_classes, open_class_1, open_kept,
+}
 
 with test_tabs
 
@@ -112,6 +114,36 @@ test "of the games at one class, only the one that an edit's Play opened replace
   expect words(tab) == "COT HAT TAP"
   tab.click("Keep")
   expect my_classes(tab).size == if route == "the trial" { 1 } else { 2 }
+}
+
+test "clearing an edit's form leaves the kept class alone, and what's kept next is another" {
+  set_time_limit(120s)
+  tab = tab_with_pets_kept()
+  edit_kept(tab, 1)
+  expect tab.texts(css(".editing")) == [
+    "Keeping this replaces “Pets”. Unless only the title changes, its stars and attempt won't carry over.",
+  ]
+  tab.click("Clear the form")
+  expect in_form(tab) == "Make a class: " and tab.count(css(".editing")) == 0
+  make_bells(tab)
+  tab.click("Keep")
+  expect my_classes(tab) == ["Pets, par 2, 0 stars", "Bells, par 2, 0 stars"]
+  tab.click("Timetable")
+  expect tab.is_visible("My classes 2 of 20")
+}
+
+test "an edit whose class is deleted in another tab goes on as a new class" {
+  set_time_limit(120s)
+  tab = tab_with_pets_kept()
+  edit_kept(tab, 1)
+  enter(tab, "Teacher 1", "BAG")
+  delete_kept(open_tab("/"), 1)
+  expect in_form(tab) == "Make a class: Pets CAT HOT COT HAT BAG"
+  _ = ask(tab)
+  tab.click("Keep")
+  expect my_classes(tab) == ["Pets, par 2, 0 stars"]
+  open_kept(tab, 1)
+  expect words(tab) == "COT HAT BAG"
 }
 
 test "after a reload, an edit's form is for a new class, and its trial is kept as a separate one" {

@@ -1,5 +1,5 @@
 // Hint, Rescue and dead ends.
-import test_tabs { BrowserTab, css, open_tab }
+import test_tabs { BrowserTab, css, open_tab, wait }
 import ./rules/samples { designed }
 import ./steps/classes { link_to }
 import ./steps/in_class { cross_out, follow_hint, gold_button, pick, screen, words }
@@ -79,6 +79,20 @@ test "it's a dead end too when everyone has a partner left, but no pair makes tw
   expect tab.is_visible("Rescue")
 }
 
+test "a Rescue can be redone, and costs a star without any Hint" {
+  tab = open_tab("/?class=3")
+  pick(tab, "PAN MISS BEG FLOCK MASS FLECK BOG MESS")
+  tab.click("Rescue")
+  expect screen(tab) == "I've turned the clock back 2 swaps."
+  tab.click("Redo")
+  expect words(tab) == "BOG PIN MESS FLACK"
+  tab.click("Undo")
+  pick(tab, "BOG MASS PIN FLECK MOSS FLICK")
+  wait(2s)
+  expect tab.count(css(".marks .earned")) == 2
+  expect tab.is_visible("5 swaps, the fewest possible") and tab.is_visible("The machine helped")
+}
+
 test "in a hard class, Rescue takes back only the swap that was a mistake" {
   set_time_limit(120s)
   design =
@@ -140,4 +154,14 @@ test "Rescue isn't offered on coming back to a class that another tab has moved 
   open_tab("/?class=3").click("Undo")
   tab.back()
   expect words(tab) == "BEG PAN MISS FLOCK" and gold_button(tab) == "Hint"
+}
+
+test "a reload ends the offer of Rescue, but the Hint still costs its star" {
+  tab = at_dead_end()
+  tab.reload()
+  expect words(tab) == "BIG PAN MESS FLOCK" and gold_button(tab) == "Hint"
+  tab.click("Undo")
+  pick(tab, "PAN MISS BEG FLOCK BOG MASS PIN FLECK MOSS FLICK")
+  wait(2s)
+  expect tab.count(css(".marks .earned")) == 2 and tab.is_visible("The machine helped")
 }

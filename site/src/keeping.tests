@@ -5,11 +5,12 @@ import ./rules/samples { designed }
 import ./rules/shelf { Kept, Shelf }
 import ./rules/words as word_list
 import ./steps/classes {
-  bells_link, bells_way_home, boats_link, copied_link, make_bells, pups_link, pups_way_home,
+  bells_link, bells_way_home, boats_link, copied_link, link_to, make_bells, pups_link,
+  pups_way_home,
 }
-import ./steps/in_class { close_report, pick, words }
+import ./steps/in_class { close_report, counters, pick, words }
 import ./steps/in_maker { ask, fill }
-import ./steps/in_timetable { my_classes, open_class_1 }
+import ./steps/in_timetable { delete_kept, my_classes, open_class_1 }
 
 with test_tabs
 
@@ -127,4 +128,22 @@ test "Delete asks first, and takes just that class" {
   tab.click(css("dialog.confirm .danger"))
   tab.reload()
   expect my_classes(tab) == ["Boats, par 4, 0 stars"]
+}
+
+test "Delete takes a class's attempt and its help, so that its link starts afresh" {
+  set_time_limit(120s)
+  link = link_to(designed("CAT HOT", "COT HAT", "BAG", 1))
+  tab = open_tab(link)
+  tab.click("Hint")
+  pick(tab, "COT BAG")
+  tab.click("Keep")
+  open_class_1(tab)
+  delete_kept(tab, 1)
+  tab.click("Timetable")
+  expect tab.is_visible("None yet. Make a class, or open a friend's link, and press Keep.")
+  tab.visit(link)
+  expect words(tab) == "COT HAT BAG" and counters(tab)[1] == "0"
+  pick(tab, "COT BAG HAT BOG")
+  wait(2s)
+  expect tab.count(css(".marks .earned")) == 3
 }

@@ -27,6 +27,16 @@ test "the next visit starts at the first unfinished class" {
   expect words(tab) == "CHAMP DIG BOT CUT MOSS"
 }
 
+test "once all twelve classes have stars, the next visit starts at the first" {
+  tab = open_tab("/?class=5")
+  best = List.filled_by(12, at => "\"{at + 1}\":{1 + at % 3}").join(",")
+  tab.store(:local, "progress", "\{\"best\":\{{best}}}")
+  tab.visit("/")
+  expect tab.texts(css(".bar h2")) == ["1. The Accident"]
+  tab.click("Timetable")
+  expect tab.is_visible("24 of 36 stars")
+}
+
 test "an attempt belongs to the class, whatever title its link has" {
   design = designed("CAT HOT", "COT HAT", "BIG PUP", 2)
   tab = open_tab(link_to(design, title: "One"))

@@ -1,4 +1,5 @@
 import test_tabs { css, open_tab }
+import ../steps/classes { boats_link }
 import ../steps/in_class { counters, pick, screen, words }
 
 with test_tabs
@@ -26,6 +27,29 @@ test "the machine says why it refuses, and changes nothing" {
   pick(tab, "PET BALL TEN TAN BELL")
   expect screen(tab) == "Refused. I've handled BELL and TAN before."
   expect words(tab) == "BELL PET TAN" and counters(tab) == ["1/3", "1", "2"]
+}
+
+test "a teacher who's picked first stays picked when a pupil has another number of vowels" {
+  tab = open_tab(boats_link())
+  pick(tab, "BAG")
+  expect screen(tab) == "BAG is wired up. Now pick a pupil or another teacher."
+  expect tab.texts(css(".body[aria-label='Pupil COT'] .forecast")) == ["BOG + CAT"]
+  expect tab.texts(css(".body[aria-label='Pupil HAT'] .forecast")) == ["Same vowels"]
+  pick(tab, "BEAT")
+  expect screen(tab) == "Refused. BEAT and BAG don't have the same number of vowels."
+  expect counters(tab)[1] == "0" and tab.texts(css("[aria-pressed=true] .word")) == ["BAG"]
+}
+
+test "the machine says when whoever is picked has nobody to swap with" {
+  tab = open_tab("/?class=2")
+  pick(tab, "DIG MOSS CUT")
+  expect screen(tab) == "CUT can't swap with anyone just now."
+}
+
+test "the machine names a word that isn't in its list" {
+  tab = open_tab("/?class=7")
+  pick(tab, "SEEP SAIL")
+  expect screen(tab) == "Refused. SAIP isn't in my list of words." and counters(tab)[1] == "0"
 }
 
 test "a swap can be undone with someone picked, and then redone" {
