@@ -80,16 +80,41 @@ pub fn Game.resume(lesson: Lesson, swaps: [Pair], had_help: Bool) -> Game {
   claim identical(result.lab, lesson.start().replayed(swaps) else lesson.start())
   claim result.had_help == had_help
 
+  is_legal = lesson.start().after(swaps) is not none
+  Game.replay(lesson, if is_legal { swaps } else { [] }, had_help)
+}
+
+// Makes these swaps from the accident. It stops at any that's refused, and then that's the news.
+fn Game.replay(lesson: Lesson, swaps: [Pair], had_help: Bool) -> Game {
+  proved require every pair in swaps { pair.second < lesson.roll().size() }
+  claim identical(result.lesson, lesson) and result.had_help == had_help
+  claim swaps.starts_with(result.lab.swaps) and result.line() == result.lab.swaps
+  claim result.picked is none and result.hint is none and not result.needs_rescue
+  claim if result.news is :refused(_, _) {
+    lesson.start().replayed(swaps) is none
+  } else {
+    result.lab.swaps == swaps
+  }
+
   var game = Game(lesson)
   game.had_help = had_help
-  if game.lab.after(swaps) is none { return game }
   for at, pair in swaps {
     invariant identical(game.lesson, lesson) and game.had_help == had_help
     invariant game.lab.swaps == swaps[..at] and game.line() == game.lab.swaps
+    invariant game.picked is none and game.hint is none and not game.needs_rescue
+    invariant game.news is not :refused(_, _)
 
-    proof replays_as_far_as(lesson.start(), swaps, at + 1)
-    prove game.lab.after_one(pair) is not none
     game.offer(pair)
+    if game.news is :refused(_, _) {
+      prove lesson.start().replayed(swaps[..at + 1]) is none
+      prove lesson.start().replayed(swaps) is none by {
+        if lesson.start().replayed(swaps) is not none {
+          replays_as_far_as(lesson.start(), swaps, at + 1)
+        }
+      }
+
+      return game
+    }
   }
 
   game
@@ -156,6 +181,8 @@ pub fn Game.play(edit self, move: Move) {
 
   // Nor does it take back a swap after which Hint would have shown a way home.
   claim if move == :rescue { @is_past_all_help(was) }
+
+  // A Hint gives a swap just when the search finds a way home.
   claim if move == :hint and not was.lab.is_solved() { (@hint is not none) == shows_way_home(@lab) }
 
   // Once Hint has no swap to give, Rescue is offered just until the position changes.
@@ -300,37 +327,15 @@ fn Game.cross_out(edit self, pair: Pair) {
   if @lab.is_solved() { return }
   place = @lab.swaps.find(pair) else return
   others = @lab.swaps.filter(other => other != pair)
-  var game = Game(@lesson)
-  game.had_help = @had_help
-  for at, other in others {
-    invariant identical(game.lesson, @lesson) and game.had_help == @had_help
-    invariant game.lab.swaps == others[..at] and game.line() == game.lab.swaps
-    invariant game.picked is none and game.hint is none and not game.needs_rescue
-    invariant every count in 0..at { not @lesson.start().is_led_home_by(others[..count]) }
-
-    prove identical(@lesson.start().replayed(others[..at]), some(game.lab))
-    prove @lesson.start().is_led_home_by(others[..at]) == game.lab.is_solved()
-    if game.lab.is_solved() {
-      @news = :not_crossed_out(:home_too_soon)
-      return
-    }
-
-    game.offer(other)
-    if game.news is :refused(_, refusal) {
-      prove @lesson.start().replayed(others[..at + 1]) is none
-      prove @lesson.start().replayed(others) is none by {
-        if @lesson.start().replayed(others) is not none {
-          replays_as_far_as(@lesson.start(), others, at + 1)
-        }
-      }
-
-      @news = :not_crossed_out(:needed_by(other, refusal))
-      return
-    }
+  var game = Game.replay(@lesson, others, @had_help)
+  if game.timeline.any(lab => lab.is_solved() and lab.swaps.size < others.size) {
+    @news = :not_crossed_out(:home_too_soon)
+  } else if game.news is :refused(later, refusal) {
+    @news = :not_crossed_out(:needed_by(later, refusal))
+  } else {
+    game.news = :crossed_out(@timeline[place].words_of(pair))
+    self = game
   }
-
-  game.news = :crossed_out(@timeline[place].words_of(pair))
-  self = game
 }
 
 fn Game.ask_for_hint(edit self) {
@@ -358,19 +363,21 @@ fn Game.rescue(edit self) {
   prove if @lab.is_solved() { @lab.is_led_home_by([]) }
 
   if not @can_undo() { return }
-  var kept: Size = @lab.swaps.size
-  while kept > 0 {
-    invariant kept <= @lab.swaps.size
-    invariant every count in kept + 1..=@lab.swaps.size { not shows_way_home(@timeline[count]) }
+  var swaps_left: Size = @lab.swaps.size
+  while swaps_left > 0 {
+    invariant swaps_left <= @lab.swaps.size
+    invariant every count in swaps_left + 1..=@lab.swaps.size {
+      not shows_way_home(@timeline[count])
+    }
 
-    route = search.shortest_way_home(@timeline[kept]) catch _ { none }
+    route = search.shortest_way_home(@timeline[swaps_left]) catch _ { none }
     if route is not none { break }
-    kept -= 1
+    swaps_left -= 1
   }
 
-  if kept == @lab.swaps.size { return }
+  if swaps_left == @lab.swaps.size { return }
   @had_help = true
-  @go_back(@lab.swaps.size - kept)
+  @go_back(@lab.swaps.size - swaps_left)
 }
 
 // Somebody who isn't home, and has used up everyone that they could have swapped with.
@@ -391,14 +398,10 @@ pub fn Game.is_stuck(self) -> Bool {
 
 // Each swap so far, with the pair's words before it and after it.
 pub fn Game.log(self) -> List<Entry> {
-  var lab = @lesson.start(), entries = List<Entry>()
-  for pair in @lab.swaps {
-    before = lab.words_of(pair)
-    lab.swap(pair) catch _ { panic("the machine took this pair before") }
-    entries.push(Entry { pair, before, after: lab.words_of(pair) })
-  }
-
-  entries
+  List.filled_by(@lab.swaps.size, at => {
+    pair = @lab.swaps[at]
+    Entry { pair, before: @timeline[at].words_of(pair), after: @timeline[at + 1].words_of(pair) }
+  })
 }
 
 pub fn Game.is_at_par(self) -> Bool {
@@ -413,9 +416,6 @@ pub fn Game.stars(self) -> Int {
   claim (result == 0) == (@lab.words != @lab.roll.names())
   claim result == 0
     or result == 3 - (if is_over_par { 1 } else { 0 }) - (if @had_help { 1 } else { 0 })
-
-  // Full marks never go to someone who was helped, or who took a longer way than the search's.
-  claim result < 3 or not (@had_help or is_over_par)
 
   if not @lab.is_solved() { return 0 }
   [true, @is_at_par(), not @had_help].count(is_earned => is_earned)

@@ -223,10 +223,10 @@ test "Hint, Rescue and Dead end are right in every position of every class on th
       expect game.is_stuck() or lab.pairs().any(pair => lab.after([pair]) is not none)
 
       // There's a way home from where Rescue stops, and none from one swap later.
-      kept = rescued.lab.swaps.size
-      later = rescued.lab.after([lab.swaps[kept]]) else panic("it was taken before")
+      swaps_left = rescued.lab.swaps.size
+      later = rescued.lab.after([lab.swaps[swaps_left]]) else panic("it was taken before")
       expect survey.fewest_from(rescued.lab) is not none and survey.fewest_from(later) is none
-      expect rescued.news == :went_back(lab.swaps.size - kept)
+      expect rescued.news == :went_back(lab.swaps.size - swaps_left)
     }
   }
 }

@@ -44,25 +44,15 @@ pub fn Roll.of(names: [Word], donors: [Seat], teachers: [Word], goggles: Size) -
       }
   }
 
-  if not (2 <= names.size <= most_pupils) or teachers.size > most_teachers { return none }
-  seats = List.filled_by(names.size, seat => seat)
-  if donors.sorted() != seats { return none }
-  if not teachers.all(is_listed) { return none }
+  if donors.sorted() != List.filled_by(names.size, seat => seat) { return none }
 
   var pupils = List<Pupil>()
   for seat, name in names {
     woke_as = try spelling.respell(name, vowels_of(names[donors[seat]]))
-    if vowels_of(woke_as) == vowels_of(name) { return none }
-    if not is_listed(name) or not is_listed(woke_as) { return none }
     pupils.push(Pupil { name, woke_as })
   }
 
-  // The donors are the seats in another order, and so are the vowels that sat in them.
-  prove is_permutation(donors, seats)
-  proof permutation_map(donors, seats, seat => vowels_of(names[seat]))
-  prove pupils.map(pupil => vowels_of(pupil.woke_as)) == donors.map(seat => vowels_of(names[seat]))
-  prove pupils.map(pupil => vowels_of(pupil.name)) == seats.map(seat => vowels_of(names[seat]))
-  Roll { pupils, teachers, goggles }
+  Roll.woken(pupils, teachers, goggles)
 }
 
 // The roll for an accident that has already happened. It's none if no accident could do that.

@@ -29,9 +29,7 @@ pub fn can_swap(lab: Lab, seat: Seat) -> Bool {
 
 // Everyone that this body has swapped with since the accident, in order.
 pub fn past_partners(lab: Lab, seat: Seat) -> List<Seat> {
-  lab.swaps
-    .filter(pair => pair.has(seat))
-    .map(pair => if pair.first == seat { pair.second } else { pair.first })
+  lab.swaps.filter(pair => pair.has(seat)).map(pair => pair.other_than(seat))
 }
 
 // Those of the vowels in the room that make a word in this body, in alphabetical order.
