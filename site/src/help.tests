@@ -156,6 +156,19 @@ test "Rescue isn't offered on coming back to a class that another tab has moved 
   expect words(tab) == "BEG PAN MISS FLOCK" and gold_button(tab) == "Hint"
 }
 
+test "Rescue isn't offered for free to an attempt that comes the same way after a finish" {
+  set_time_limit(120s)
+  tab = at_dead_end()
+  open_class_1(tab)
+  other = open_tab("/?class=3")
+  other.click("Undo")
+  pick(other, "PAN MISS BEG FLOCK BOG MASS PIN FLECK MOSS FLICK")
+  other.click("Restart")
+  pick(other, "BEG MISS")
+  tab.back()
+  expect words(tab) == "BIG PAN MESS FLOCK" and gold_button(tab) == "Hint"
+}
+
 test "a reload ends the offer of Rescue, but the Hint still costs its star" {
   tab = at_dead_end()
   tab.reload()

@@ -21,8 +21,7 @@ pub fn announce(game: Game) {
       glide(context, 1400.0, 180.0, 0.6)
       if game.lab.is_solved() { ring_bell(context) }
     }
-    :refused(_, _) | :not_crossed_out(_) | :no_way_home | :too_tangled =>
-      glide(context, 150.0, 100.0, 0.3)
+    news if news.is_bad() => glide(context, 150.0, 100.0, 0.3)
     :went_back(_) | :crossed_out(_) => {
       glide(context, 600.0, 300.0, 0.15)
       if game.lab.is_solved() { ring_bell(context) }

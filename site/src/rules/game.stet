@@ -18,6 +18,13 @@ pub type News =
   | no_way_home
   | too_tangled
 
+// Hint has just been asked, and had no swap to give.
+pub fn News.is_hint_in_vain(self) -> Bool { self is :no_way_home | :too_tangled }
+
+pub fn News.is_bad(self) -> Bool {
+  self is :refused(_, _) | :not_crossed_out(_) or @is_hint_in_vain()
+}
+
 // Why the other swaps couldn't have been made without the one that was to be crossed out.
 pub type Snag = needed_by(later: Pair, Refusal) | home_too_soon
 
@@ -32,8 +39,6 @@ pub type Game {
   // The next swap on a shortest way home, if the player has asked for it.
   pub readonly hint: Pair? = none,
   pub readonly had_help: Bool = false,
-  // Hint has been asked in this position, and had no swap to give.
-  pub readonly needs_rescue: Bool = false,
   // The lab after each number of swaps, from none to as many as Redo can reach.
   timeline: List<Lab>,
 }
@@ -54,10 +59,9 @@ pub type Game {
     any route: List<Pair> { route.first() == pair and @lab.is_led_home_by(route) }
   }
   claim @hint is none or shows_way_home(@lab)
-  claim not @needs_rescue or not (@lab.is_solved() or shows_way_home(@lab))
+  claim not @news.is_hint_in_vain() or not (@lab.is_solved() or shows_way_home(@lab))
   // The search's advice is never on show for free, and nothing but finishing wipes out the debt.
-  claim @had_help
-    or (@hint is none and not @needs_rescue and @news is not :hinted | :no_way_home | :too_tangled)
+  claim @had_help or (@hint is none and @news is not :hinted | :no_way_home | :too_tangled)
   claim every method { @had_help or not old @had_help or old @lab.is_solved() }
 
 // The swaps that have been made, and then those that Redo would bring back.
@@ -89,7 +93,7 @@ fn Game.replay(lesson: Lesson, swaps: [Pair], had_help: Bool) -> Game {
   proved require every pair in swaps { pair.second < lesson.roll().size() }
   claim identical(result.lesson, lesson) and result.had_help == had_help
   claim swaps.starts_with(result.lab.swaps) and result.line() == result.lab.swaps
-  claim result.picked is none and result.hint is none and not result.needs_rescue
+  claim result.picked is none and result.hint is none
   claim if result.news is :refused(_, _) {
     lesson.start().replayed(swaps) is none
   } else {
@@ -101,7 +105,7 @@ fn Game.replay(lesson: Lesson, swaps: [Pair], had_help: Bool) -> Game {
   for at, pair in swaps {
     invariant identical(game.lesson, lesson) and game.had_help == had_help
     invariant game.lab.swaps == swaps[..at] and game.line() == game.lab.swaps
-    invariant game.picked is none and game.hint is none and not game.needs_rescue
+    invariant game.picked is none and game.hint is none
     invariant game.news is not :refused(_, _)
 
     game.offer(pair)
@@ -118,18 +122,6 @@ fn Game.replay(lesson: Lesson, swaps: [Pair], had_help: Bool) -> Game {
   }
 
   game
-}
-
-// An attempt is saved without what Hint found, so a resumed game takes that from the one that was
-// left. If the help no longer counts, the class has been finished since.
-pub fn Game.recalling(take self, left: Game?) -> Game {
-  claim identical(result, Game { ..self, needs_rescue: result.needs_rescue })
-  claim if left is some(was) and was.lab == @lab and was.had_help == @had_help {
-    result.needs_rescue == (@needs_rescue or was.needs_rescue)
-  }
-
-  is_same_dead_end = left is some(was) and was.needs_rescue and was.lab == @lab and @had_help
-  Game { ..self, needs_rescue: @needs_rescue or is_same_dead_end }
 }
 
 // Everything that a player can do.
@@ -185,9 +177,13 @@ pub fn Game.play(edit self, move: Move) {
   // A Hint gives a swap just when the search finds a way home.
   claim if move == :hint and not was.lab.is_solved() { (@hint is not none) == shows_way_home(@lab) }
 
-  // Once Hint has no swap to give, Rescue is offered just until the position changes.
+  // The machine says that Hint has no swap to give only if it's asked, and only in that position.
   spec is_asked_in_vain = move == :hint and not was.lab.is_solved() and not shows_way_home(was.lab)
-  claim @needs_rescue == (@lab.swaps == was.lab.swaps and (was.needs_rescue or is_asked_in_vain))
+  claim if is_asked_in_vain {
+    @news.is_hint_in_vain()
+  } else {
+    not @news.is_hint_in_vain() or (was.news.is_hint_in_vain() and identical(@lab, was.lab))
+  }
 
   // Help is a Hint, or a Rescue that goes back. Every other move is free.
   claim @had_help
@@ -215,7 +211,7 @@ spec fn Game.is_at(self, count: Int, was: Game) -> Bool {
 }
 
 // What Hint has to go on: the search finds a route from here, within its limit.
-spec fn shows_way_home(lab: Lab) -> Bool { search.shortest_way_home(lab) returns some(_) }
+pub spec fn shows_way_home(lab: Lab) -> Bool { search.shortest_way_home(lab) returns some(_) }
 
 // Hint is no use after any of the swaps that have been taken back since `was`.
 spec fn Game.is_past_all_help(self, was: Game) -> Bool {
@@ -249,7 +245,6 @@ spec fn Game.follows_crossing_out(self, pair: Pair, was: Game) -> Bool {
     and @line() == @lab.swaps
     and @picked is none
     and @hint is none
-    and not @needs_rescue
     and @had_help == was.had_help
 }
 
@@ -297,7 +292,6 @@ fn Game.arrive(edit self, count: Size, news: News) {
   @lab = @timeline[count]
   @picked = none
   @hint = none
-  @needs_rescue = false
   @news = news
 }
 
@@ -343,13 +337,11 @@ fn Game.ask_for_hint(edit self) {
   @had_help = true
   @picked = none
   route = search.shortest_way_home(@lab) catch _ {
-    @needs_rescue = true
     @news = :too_tangled
     return
   }
 
   @hint = route?.first()
-  @needs_rescue = @hint is none
   @news = if @hint is none { :no_way_home } else { :hinted }
 }
 

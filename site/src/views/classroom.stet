@@ -9,6 +9,7 @@ import ../rules/attempts
 import ../rules/catalogue { ClassId }
 import ../rules/game { Game, Move }
 import ../rules/lab { Pair }
+import ../rules/rescue_offers { RescueOffers }
 import ../rules/term { Period }
 import ../saved
 import ../sharing
@@ -20,16 +21,16 @@ import ./report { Report }
 import ./tape { Tape }
 import ./top_bar { Sheet, Tool, TopBar }
 
-// The games in which Rescue is on offer, by their class's key. The offer outlasts the classroom.
-var dead_ends = Map<Text, Game>()
+// This is outside the view, since an offer outlasts the classroom.
+var offers = RescueOffers()
 
 pub view Classroom(id: ClassId, period: Period) {
-  var game =
-    attempts.resume(saved.attempt_at(id), period.lesson).recalling(@dead_ends.get(id.key()))
+  var game = attempts.resume(saved.attempt_at(id), period.lesson)
   var flying: Pair? = none
   var shows_report = false
   var sheet: Sheet? = none
   var listener = shortcuts.Listener()
+  live offers_rescue = @offers.is_offered(id.key(), @game)
 
   fn play(move: Move) {
     before = @game
@@ -63,14 +64,10 @@ pub view Classroom(id: ClassId, period: Period) {
     }
   }
 
-  task note_dead_end {
-    restart on @game.needs_rescue
+  task follow_rescue_offer {
+    restart on @game
 
-    if @game.needs_rescue {
-      @dead_ends[id.key()] = @game
-    } else {
-      _ = @dead_ends.swap_remove(id.key())
-    }
+    @offers.follow(id.key(), @game)
   }
 
   action show_move() {
@@ -86,8 +83,11 @@ pub view Classroom(id: ClassId, period: Period) {
     run while @game.lab.is_solved()
 
     await sleep(1500ms)
-    has_gone_on = id is :made(_) and @sheet == :timetable
-    @shows_report = not has_gone_on
+
+    // Next leaves any other classroom, which stops this task. But no class follows a home-made one,
+    // so there it opens the Timetable, and the report mustn't cover that.
+    is_choosing_next = id is :made(_) and @sheet == :timetable
+    @shows_report = not is_choosing_next
   }
 
   <title>"{period.title} · Back in the Wrong Body"</title>
@@ -104,7 +104,13 @@ pub view Classroom(id: ClassId, period: Period) {
     <main class="classroom">
       <Board game={@game} flying={@flying} on.pick={play(:pick(value))}/>
       <div class="bench">
-        <Machine game={@game} tip={period.tip} on.move={play(value)} on.next={go_on()}/>
+        <Machine
+          game={@game}
+          tip={period.tip}
+          offers_rescue={@offers_rescue}
+          on.move={play(value)}
+          on.next={go_on()}
+        />
         <Tape game={@game} on.cross_out={cross_out(value)}/>
       </div>
       if @flying is some(pair) {

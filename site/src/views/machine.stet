@@ -12,11 +12,16 @@ table Help | label: Str | icon: icons.Drawing | move: Move? {
   next     | "Next"     | icons.arrow_right   | none
 }
 
-pub view Machine(game: Game, tip: Str, on.move: Move, on.next) {
-  live is_lost = game.is_stuck() or game.needs_rescue
-  live is_bad_news = game.is_stuck()
-    or game.news is :refused(_, _) | :not_crossed_out(_) | :no_way_home | :too_tangled
-  live help: Help = if game.lab.is_solved() { :next } else if @is_lost { :rescue } else { :hint }
+pub view Machine(game: Game, tip: Str, offers_rescue: Bool, on.move: Move, on.next) {
+  live is_alarmed = game.is_stuck() or game.news.is_bad()
+  live help: Help = if game.lab.is_solved() {
+    :next
+  } else if offers_rescue {
+    :rescue
+  } else {
+    :hint
+  }
+
   live jars = in_jars(game)
 
   fn press_help(event: PointerEvent) {
@@ -28,9 +33,7 @@ pub view Machine(game: Game, tip: Str, on.move: Move, on.next) {
   <section class="machine" aria-label="The machine">
     <div class="top"><Apparatus left={@jars.0} right={@jars.1}/></div>
     <div class="cabinet" tabindex="-1">
-      <p id="screen" class="screen" class.alarm={@is_bad_news} role="status">
-        {readout(game, tip)}
-      </p>
+      <p id="screen" class="screen" class.alarm={@is_alarmed} role="status">{readout(game, tip)}</p>
       <Counters game={game}/>
       <div class="buttons">
         <button disabled={not game.can_undo()} on.click={on.move(:undo)}>
