@@ -1,4 +1,14 @@
-// Keeps the player's progress and settings in the browser.
+// Keeps the player's stars, attempts, classes and settings in the browser. A class's stars and
+// its attempt live here:
+//
+//   The class               Its best stars    Its attempt
+//   On the timetable        Progress          Progress
+//   A surprise              nowhere           Progress
+//   Home-made, not kept     Earnings          Progress
+//   Home-made and kept      Shelf             Shelf
+//
+// Progress and the Shelf are saved, and every tab shares them. Earnings are one tab's, until it's
+// reloaded. Keep moves a class from the third row to the fourth.
 import json { Json }
 import storage
 import ./rules/attempts { Attempt }
@@ -9,7 +19,7 @@ import ./rules/game { Game }
 import ./rules/home_made { HomeMade }
 import ./rules/lesson { Lesson }
 import ./rules/progress { Progress }
-import ./rules/shelf { Kept, Shelf }
+import ./rules/shelf { Kept, NoRoom, NotKept, Shelf }
 
 pub data Settings { shows_names: Bool = false, has_sound: Bool = true }
 Settings is Json
@@ -24,7 +34,8 @@ pub live progress = @progress_slot.value
 pub live settings = @settings_slot.value
 pub live shelf = @shelf_slot.value
 
-// A class that isn't kept has nowhere to save its stars, so these last until the page is reloaded.
+// Every home-made class's stars go to Earnings first, and stay there until the shelf has as many.
+// So a tab can still keep its better score after another tab has kept the class.
 var earnings = Earnings()
 
 task hand_over_stars {
@@ -38,14 +49,20 @@ pub fn attempt_at(id: ClassId) -> Attempt? {
   @progress.attempt_at(id)
 }
 
-// It's the newest shelf that says whether a class is kept, since another tab may have just kept it.
 pub fn record(id: ClassId, game: Game) {
-  :made(class) = id else return record_unkept(id, game)
-  @earnings.record(class.design, game)
-  @shelf_slot.change(it => it.record(class.design, game)) catch _ { record_unkept(id, game) }
+  if id is :made(class) {
+    @earnings.record(class.design, game)
+    if record_if_kept(class.design, game) { return }
+  }
+
+  @progress_slot.change(it => it.record(id, game))
 }
 
-fn record_unkept(id: ClassId, game: Game) { @progress_slot.change(it => it.record(id, game)) }
+// It asks the newest shelf and not `@shelf`, since another tab may have just kept the class.
+fn record_if_kept(design: Design, game: Game) -> Bool {
+  @shelf_slot.change(it => it.record(design, game)) catch NotKept(_) { return false }
+  true
+}
 
 pub type Keeping = kept | no_room | not_saved
 
@@ -54,7 +71,10 @@ pub fn keep(class: HomeMade, lesson: Lesson, edited_from: Design?) -> Keeping {
   id = ClassId.made(class)
   stars = @earnings.stars(class.design)
   kept = Kept { title: class.title, par: lesson.par(), stars, attempt: @progress.attempt_at(id) }
-  @shelf_slot.change(it => it.keep(class.design, kept, edited_from)) catch _ { return :no_room }
+  @shelf_slot.change(it => it.keep(class.design, kept, edited_from)) catch NoRoom(_) {
+    return :no_room
+  }
+
   if @shelf_slot.has_failed { return :not_saved }
   @progress_slot.change(it => it.forget(id))
   if edited_from is some(original) and original != class.design { @earnings.forget(original) }

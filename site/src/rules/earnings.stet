@@ -1,7 +1,6 @@
 // The best stars that home-made classes have earned in one tab, which are waiting for Keep.
 import ./design { Design }
-import ./game { Game }
-import ./progress { Stars }
+import ./game { Game, Stars }
 import ./shelf { Shelf }
 
 pub type Earnings { best: Map<Design, Stars> = Map() }

@@ -403,7 +403,9 @@ pub fn Game.is_at_par(self) -> Bool {
 }
 
 // One for getting everyone home, one for the fewest swaps, and one for doing it without help.
-pub fn Game.stars(self) -> Int {
+pub type Stars = Int where 0 <= it <= 3
+
+pub fn Game.stars(self) -> Stars {
   spec is_over_par = @lab.swaps.size > @lesson.finished.swaps.size
   claim (result == 0) == (@lab.words != @lab.roll.names())
   claim result == 0

@@ -1,12 +1,11 @@
-// What the browser remembers between visits.
+// The stars that the timetable's classes have earned, and the attempts at every class that isn't
+// kept in My classes.
 import json { Json }
 import ./attempts { Attempt }
 import ./catalogue { ClassId }
-import ./game { Game }
+import ./game { Game, Stars }
 
-pub type Stars = Int where 0 <= it <= 3
-
-// Both maps are keyed by the class's key.
+// Both maps go by `ClassId.key`.
 pub type Progress { best: Map<Text, Stars> = Map(), attempts: Map<Text, Attempt> = Map() }
 pub Progress is Json
 
@@ -22,7 +21,7 @@ pub fn Progress.attempt_at(self, id: ClassId) -> Attempt? { @attempts.get(id.key
 
 pub fn Progress.record(edit self, id: ClassId, game: Game) {
   // Playing a class again never costs a star, there or anywhere else.
-  claim every code, stars in old @best { @best.get(code) is some(now) and now >= stars }
+  claim every key, stars in old @best { @best.get(key) is some(now) and now >= stars }
 
   // The only stars that are ever added are the ones that this game earned, on the timetable.
   claim @stars(id)
@@ -44,18 +43,18 @@ pub fn Progress.record(edit self, id: ClassId, game: Game) {
         })
   }
 
-  code = id.key()
+  key = id.key()
   unfinished = attempts.updated(@attempt_at(id), game)
-  @attempts.retain((other, _) => other != code)
+  @attempts.retain((other, _) => other != key)
   if unfinished is some(attempt) {
-    @attempts[code] = attempt
+    @attempts[key] = attempt
   } else if id is :timetabled(_) {
-    @best[code] = max(@stars(id), game.stars())
+    @best[key] = max(@stars(id), game.stars())
   }
 
   if @attempts.size <= most_attempts { return }
-  surprises = @attempts.keys().filter(other => other != code and not is_timetabled(other))
-  if surprises.first() is some(oldest) { @attempts.retain((other, _) => other != oldest) }
+  off_timetable = @attempts.keys().filter(other => other != key and not is_timetabled(other))
+  if off_timetable.first() is some(oldest) { @attempts.retain((other, _) => other != oldest) }
 }
 
 // For an attempt that has moved to the shelf.
@@ -65,11 +64,11 @@ pub fn Progress.forget(edit self, id: ClassId) {
     other == id.key() or @attempts.get(other) == attempt
   }
 
-  code = id.key()
-  @attempts.retain((other, _) => other != code)
+  key = id.key()
+  @attempts.retain((other, _) => other != key)
 }
 
-fn is_timetabled(code: Str) -> Bool { ClassId.parse(code) is some(:timetabled(_)) }
+fn is_timetabled(key: Str) -> Bool { ClassId.parse(key) is some(:timetabled(_)) }
 
 // The first class on the timetable that hasn't been finished, if there is one.
 pub fn Progress.next_class(self) -> ClassId? {

@@ -2,8 +2,7 @@
 import json { Json }
 import ./attempts { Attempt }
 import ./design { Design }
-import ./game { Game }
-import ./progress { Stars }
+import ./game { Game, Stars }
 
 pub const most_kept = 20
 
@@ -20,7 +19,8 @@ pub fn Shelf.new() -> Shelf { Shelf {} }
 
 pub fn Shelf.stars(self, design: Design) -> Stars { @classes.get(design)?.stars else 0 }
 
-pub type ShelfError = no_room | not_kept
+pub data NoRoom {}
+pub data NotKept {}
 
 // Keeps a class, in place of the one that it was edited from, if any.
 pub fn Shelf.keep(edit self, design: Design, kept: Kept, edited_from: Design?) {
@@ -57,7 +57,7 @@ pub fn Shelf.keep(edit self, design: Design, kept: Kept, edited_from: Design?) {
     return
   }
 
-  if @classes.size >= most_kept { fail ShelfError.no_room }
+  if @classes.size >= most_kept { fail NoRoom {} }
   @classes[design] = kept
 }
 
@@ -86,7 +86,7 @@ pub fn Shelf.record(edit self, design: Design, game: Game) {
     other == design or @classes.get(other) == (old @classes).get(other)
   }
 
-  edit kept = @classes.get(design) else fail ShelfError.not_kept
+  edit kept = @classes.get(design) else fail NotKept {}
   kept.stars = max(kept.stars, game.stars())
   kept.attempt = attempts.updated(kept.attempt, game)
 }

@@ -14,7 +14,7 @@ fn Shelf.put(edit self, teacher: Str, title: Str = "", from: Str? = none) -> Boo
     with_teacher(teacher),
     Kept { title, par: 2 },
     from.map(name => with_teacher(name)),
-  ) catch _ {
+  ) catch NoRoom(_) {
     return false
   }
 
@@ -49,7 +49,7 @@ test "an edited class replaces the old one, and takes nothing from it" {
   var shelf = begun()
   expect shelf.put("BOG", title: "First", from: "BAG")
   expect shelf.summary() == [("PAT", "Second", 0, 0), ("BOG", "First", 0, 0)]
-  expect shelf.record(with_teacher("BAG"), played(bag_lesson(), [0, 2])) fails :not_kept
+  expect shelf.record(with_teacher("BAG"), played(bag_lesson(), [0, 2])) fails NotKept {}
 }
 
 test "editing one class into another that's kept doesn't cost that one its stars" {
