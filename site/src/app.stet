@@ -18,8 +18,8 @@ view Page() {
   live id = if router.query("class") is some(code) { ClassId.parse(code) } else { @usual_class }
   live period = @id?.period()
 
-  if router.query("make") is not none or making.form == :editing {
-    <Maker key={making.sitting}/>
+  if making.form is some(form) {
+    <Maker key={making.sitting} form={form}/>
   } else if @id is some(id) and @period is some(period) {
     <Classroom key={id.code()} id={id} period={period}/>
   } else {

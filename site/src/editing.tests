@@ -1,5 +1,5 @@
 // Editing a kept class: which Keep replaces it, and how the edit ends.
-import test_tabs { BrowserTab, css, open_tab }
+import test_tabs { BrowserTab, css, open_tab, wait }
 import ./steps/classes { make_bells, pups_link, pups_way_home, tab_with_pets_kept }
 import ./steps/in_class { pick, words }
 import ./steps/in_maker { ask, enter, fill, in_form, keep_as }
@@ -144,6 +144,18 @@ test "an edit whose class is deleted in another tab goes on as a new class" {
   expect my_classes(tab) == ["Pets, par 2, 0 stars"]
   open_kept(tab, 1)
   expect words(tab) == "COT HAT BAG"
+}
+
+test "Find teachers doesn't fill in the form that has taken its own form's place" {
+  set_time_limit(120s)
+  tab = tab_with_pets_kept()
+  make_bells(tab)
+  enter(tab, "Teacher 1", "")
+  edit_kept(tab, 1)
+  tab.click("Find teachers")
+  tab.back()
+  wait(1s)
+  expect in_form(tab) == "Make a class: Bells BELL PAT BALL PET"
 }
 
 test "after a reload, an edit's form is for a new class, and its trial is kept as a separate one" {

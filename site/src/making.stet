@@ -5,8 +5,7 @@ import widgets/dialog
 import widgets/toasts
 import ./going
 import ./rules/catalogue { ClassId }
-import ./rules/design { Design }
-import ./rules/drafts { Drafts, Form }
+import ./rules/drafts { Drafts, Form, Place }
 import ./rules/home_made { HomeMade }
 import ./rules/lesson { Lesson }
 import ./rules/shelf { most_kept }
@@ -14,29 +13,36 @@ import ./saved
 
 var drafts = Drafts()
 
-// The address says which form is on show, so that Back finds the one that was left.
-pub live form: Form = if router.query("edit") is none { :making } else { :editing }
-live revision = if @form == :editing { @drafts.revision } else { none }
+// The address says where the player is, so that Back finds the form or the trial that was left.
+live place: Place = if router.query("edit") is not none {
+  :form(:editing)
+} else if router.query("make") is not none {
+  :form(:making)
+} else if router.query("trial") is some(mark) {
+  :trial(mark)
+} else {
+  :elsewhere
+}
 
-pub live typed = @revision?.typed else @drafts.new_class
+// It's none outside the maker.
+pub live form: Form? = if @place is :form(open) { open } else { none }
+
+// The maker starts over whenever this changes, which is at each press of Make a class or Edit.
+pub var sitting = 0
+
+pub live typed = @drafts.revision_at(@place)?.typed else @drafts.new_class
 pub live class = @typed.tidied()
 
-// The kept class that keeping the one in the form would replace.
-pub live original: HomeMade? = if @revision?.original is some(design)
+// The kept class that's being edited, as My classes has it.
+pub live original: HomeMade? = if @drafts.revision_at(@place)?.original is some(design)
     and saved.shelf.classes.get(design) is some(kept) {
   HomeMade { design, title: kept.title }
 } else {
   none
 }
 
-// An edit's Play puts this in the address, since the same class may be open for another reason
-// elsewhere in the history. It's random so that an address from before a reload doesn't match.
-var trial_mark = ""
-
-// It counts the classes that have been put in the form, which starts over for each.
-pub var sitting = 0
-
-// With nothing to replace, the form is "Make a class", and its place in the history must say so.
+// The address can outlast its edit, as after a reload, or when any tab deletes the class. The form
+// is then "Make a class", and its place in the history must say so.
 task leave_ended_edit {
   run while @form == :editing and @original is none
 
@@ -45,12 +51,15 @@ task leave_ended_edit {
 }
 
 pub fn change(make_change: fn(edit HomeMade)) {
+  open = @form else return
   var changed = copy @typed
   make_change(edit changed)
-  @drafts.write(@form, changed)
+  @drafts.write(open, changed)
 }
 
-pub fn clear() { @drafts.clear(@form) }
+pub fn clear() {
+  if @form is some(open) { @drafts.clear(open) }
+}
 
 pub fn open_maker() {
   @drafts.move_on(saved.shelf)
@@ -59,38 +68,25 @@ pub fn open_maker() {
 }
 
 pub fn open_to_edit(class: HomeMade) {
-  @drafts.begin_edit(class, saved.shelf)
-  @trial_mark = "{Random.below(1_000_000_000)}"
+  // It's random, so that a trial from before a reload doesn't have it.
+  mark = "{Random.below(1_000_000_000)}"
+  @drafts.begin_edit(class, mark, saved.shelf)
   @sitting += 1
   router.push("?edit")
 }
 
 pub fn play() {
   id = ClassId.made(@class)
-  if @form == :making { return going.open(id) }
-  router.push("?class={id.code()}&trial={@trial_mark}")
+  mark = @drafts.revision_at(@place)?.mark else return going.open(id)
+  router.push("?class={id.code()}&trial={mark}")
 }
 
-// An edit is kept from its form, or from the game that the form's Play opened.
-fn replaced_by(class: HomeMade) -> Design? {
-  if @form == :making and router.query("trial") != @trial_mark { return none }
-  begun = try @drafts.revision
-  if begun.typed.tidied() == class { begun.original } else { none }
-}
-
-// The lesson shows that the class has a par.
+// This is Keep in a form and in a classroom. The lesson shows that the class has a par.
 pub fn keep(class: HomeMade, lesson: Lesson) {
-  replaced = replaced_by(class)
-  is_another = replaced != class.design and saved.shelf.classes.has(class.design)
-  match saved.keep(class, lesson, replaced) {
+  was_on_shelf = saved.shelf.classes.has(class.design)
+  match saved.keep(class, lesson, @drafts.replaced_by(class, @place)) {
     :kept => {
-      // Editing goes on with the result, unless that's a class which the player never chose to
-      // edit.
-      if replaced is not none {
-        if is_another { @drafts.end_edit() } else { @drafts.go_on_editing(class.design) }
-      }
-
-      @drafts.note_kept(class)
+      @drafts.note_kept(class, @place, was_on_shelf)
       toasts.show("Kept in My classes.", kind: :success, duration: 3s)
     }
     :no_room => toasts.show(

@@ -2,6 +2,7 @@
 import icons { Icon }
 import ../making
 import ../rules/design { Design, Sleeper, least_pupils, most_goggles }
+import ../rules/drafts { Form }
 import ../rules/home_made { HomeMade, Verdict, longest_title }
 import ../rules/mistakes
 import ../rules/roll { Seat, most_pupils, most_teachers }
@@ -10,7 +11,7 @@ import ../sharing
 import ./top_bar { Sheet, TopBar }
 import ./word_field { WordField }
 
-pub view Maker() {
+pub view Maker(form: Form) {
   var sheet: Sheet? = none
   var is_final = false
 
@@ -49,7 +50,9 @@ pub view Maker() {
     skip if running
 
     if mistakes.any_in_pupils(making.class.design) { return check() }
+    asked_in = making.form
     await let_it_show()
+    if making.form != asked_in { return }
     pupils = copy making.class.design.pupils
     found = staffing.find_teachers(pupils) else {
       @unstaffed = pupils
@@ -66,12 +69,11 @@ pub view Maker() {
   }
 
   // A class that's being edited, or has just been tried out, is ready to keep straight away.
-  task check_what_is_there {
-    restart on making.form
+  task check_unasked {
+    restart on form
 
-    find_teachers.stop()
-    @is_final = false
-    if making.class.design.roll() is not none { check(was_asked: false) }
+    @is_final = making.class.design.roll() is not none
+    if @is_final { check(was_asked: false) }
   }
 
   fn clear(event: PointerEvent) {
