@@ -3,6 +3,7 @@
 import bytes { Bytes }
 import json { Json }
 import unicode
+import ./lesson { Lesson }
 import ./roll { Pupil, Roll }
 import ./spelling { Word, frame_of, share_consonants, vowels_of }
 import ./words { clue_of, is_listed }
@@ -92,4 +93,14 @@ pub fn Design.roll(self) -> Roll? {
     == @pupils.map(pupil => vowels_of(pupil.woke_as))
   prove @names().all_distinct(name => frame_of(name))
   roll
+}
+
+pub type Verdict = unfair | no_way_home | too_tangled | playable(Lesson)
+
+pub fn Design.check(self) -> Verdict {
+  claim if result is :playable(lesson) { @is_fair() and @describes(lesson.roll()) }
+
+  roll = @roll() else return :unfair
+  lesson = Lesson.of(roll) catch _ { return :too_tangled }
+  :playable(lesson else return :no_way_home)
 }

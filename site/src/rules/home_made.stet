@@ -3,8 +3,7 @@ import bytes { Bytes }
 import codec
 import crc
 import unicode
-import ./design { Design }
-import ./lesson { Lesson }
+import ./design { Design, Verdict }
 
 pub const longest_title = 30
 
@@ -18,20 +17,35 @@ pub fn HomeMade.shown_title(self) -> Text {
 // It's counted as a reader would, so a letter with an accent is one character, and so is an emoji.
 pub fn HomeMade.title_length(self) -> Int { unicode.grapheme_count(@title) }
 
+pub fn HomeMade.has_long_title(self) -> Bool { @title_length() > longest_title }
+
 pub fn HomeMade.tidied(self) -> HomeMade { HomeMade { ..self, design: @design.tidied() } }
 
-pub type Verdict = unfair | no_way_home | too_tangled | playable(Lesson)
-
-// Every home-made class comes through here before it's played, from the form or from a link.
+// Every home-made class comes through here before it's played.
 pub fn HomeMade.check(self) -> Verdict {
   claim if result is :playable(lesson) {
     @design.is_fair() and @design.describes(lesson.roll()) and @title_length() <= 30
   }
 
-  if @title_length() > longest_title { return :unfair }
-  roll = @design.roll() else return :unfair
-  lesson = Lesson.of(roll) catch _ { return :too_tangled }
-  :playable(lesson else return :no_way_home)
+  if @has_long_title() { :unfair } else { @design.check() }
+}
+
+// A design that has been checked. Typing a title then needs no new search.
+pub type Checked { design: Design, verdict: Verdict }
+  claim @verdict == @design.check()
+
+pub fn Checked.new(take design: Design) -> Checked {
+  claim result.design == old design
+
+  Checked { verdict: design.check(), design }
+}
+
+// It's none if the verdict is stale, since the class no longer has this design.
+pub fn Checked.verdict_on(self, class: HomeMade) -> Verdict? {
+  claim result == if class.design == @design { some(class.check()) } else { none }
+
+  if class.design != @design { return none }
+  if class.has_long_title() { :unfair } else { @verdict }
 }
 
 // It ends in a checksum, so that a damaged link doesn't open some other class.

@@ -1,4 +1,4 @@
-// Says what's wrong with a design, word by word. It's `Design.roll` that decides, so a slip here
+// Says what's wrong with a design, part by part. It's `Design.roll` that decides, so a slip here
 // can only give a poor explanation.
 import ./design { Design, Sleeper }
 import ./roll { Seat }
@@ -36,6 +36,8 @@ pub fn in_waking(design: Design, seat: Seat) -> Mistake? {
   lost = unmatched(own, held)[try unmatched(held, own).find(seat)]
   :other_vowels(own[lost].utf8_lossy(), held[seat].utf8_lossy())
 }
+
+pub fn has_spare_goggles(design: Design) -> Bool { design.goggles > design.teachers.size }
 
 pub fn any_in_pupils(design: Design) -> Bool {
   any seat in 0..design.pupils.size {

@@ -62,6 +62,11 @@ test "a design is refused just when a mistake is shown" (seed: u32) {
   }
 }
 
+test "goggles are refused just when they're called spare" {
+  design = designed("CAT HOT", "COT HAT", each("BAG", "BAG PIN", "BAG PIN PUP"), each(1..=3))
+  expect (design.roll() is none) == has_spare_goggles(design)
+}
+
 test "a name is suggested if it has a clue, and nobody else has its consonants" {
   design = designed("BELL BU", "- -", "BOL -", 1)
   expect names_to_offer(design, 0) == ["BELL"]

@@ -1,104 +1,37 @@
-// The form in which a class is made and checked.
+// The form in which a class is made or edited.
 import icons { Icon }
+import ../checking { checker }
 import ../making
-import ../rules/design { Design, Sleeper, least_pupils, most_goggles }
+import ../rules/design { Sleeper, Verdict, least_pupils, most_goggles }
 import ../rules/drafts { Form }
-import ../rules/home_made { HomeMade, Verdict, longest_title }
+import ../rules/home_made { longest_title }
 import ../rules/mistakes
 import ../rules/roll { Seat, most_pupils, most_teachers }
-import ../rules/staffing
 import ../sharing
 import ./top_bar { Sheet, TopBar }
 import ./word_field { WordField }
 
 pub view Maker(form: Form) {
   var sheet: Sheet? = none
-  var is_final = false
-
-  // A verdict holds for just the design that it was given for, though the title may change.
-  var checked: (Design, Verdict)? = none
-  live is_title_too_long = making.class.title_length() > longest_title
-  live verdict: Verdict? = if @checked is some((design, given)) and design == making.class.design {
-    if @is_title_too_long { :unfair } else { given }
-  } else {
-    none
-  }
-
-  live is_playable = @verdict is some(:playable(_))
-
-  // These are the pupils that no teachers were found for.
-  var unstaffed: List<Sleeper>? = none
-
-  action check(was_asked: Bool = true) {
-    restart if running
-
-    @is_final = true
-    @checked = none
-    @unstaffed = none
-    await let_it_show()
-    design = copy making.class.design
-    @checked = (design, HomeMade { design }.check())
-    await next_draw()
-    if @verdict == :unfair {
-      Window.focus_match(".maker [aria-invalid=true]", 0)
-    } else if was_asked {
-      Window.scroll_into_view("answer")
-    }
-  }
-
-  action find_teachers() {
-    skip if running
-
-    if mistakes.any_in_pupils(making.class.design) { return check() }
-    asked_in = making.form
-    await let_it_show()
-    if making.form != asked_in { return }
-    pupils = copy making.class.design.pupils
-    found = staffing.find_teachers(pupils) else {
-      @unstaffed = pupils
-      Window.scroll_into_view("answer")
-      return
-    }
-
-    making.change(it => {
-      it.design.teachers = found.teachers
-      it.design.goggles = found.goggles
-    })
-
-    check()
-  }
-
-  // A class that's being edited, or has just been tried out, is ready to keep straight away.
-  task check_unasked {
-    restart on form
-
-    @is_final = making.class.design.roll() is not none
-    if @is_final { check(was_asked: false) }
-  }
+  live checks = checker(
+    form,
+    on.mistakes: Window.focus_match(".maker [aria-invalid=true]", 0),
+    on.answer: Window.scroll_into_view("answer"),
+  )
+  live heading: Str = if making.original is none { "Make a class" } else { "Edit a class" }
 
   fn clear(event: PointerEvent) {
     // Clearing an edit brings back any new class, which a double click would clear too.
     if event.click_count > 1 { return }
     making.clear()
-    @is_final = false
-  }
-
-  live heading: Str = if making.original is none { "Make a class" } else { "Edit a class" }
-  live message: Text = if find_teachers.running {
-    "Looking for teachers…"
-  } else if check.running and @verdict is none {
-    "Checking…"
-  } else if @unstaffed == some(making.class.design.pupils) {
-    "I found no teachers for these pupils, and have changed nothing."
-  } else {
-    announce(@verdict)
+    @checks.allow_unfinished()
   }
 
   <title>"{@heading} · Back in the Wrong Body"</title>
   <div class="school light">
     <TopBar id={none} title={@heading} open={edit @sheet}/>
     <main class="maker">
-      <form on.submit={check()}>
+      <form on.submit={@checks.check()}>
         if making.original is some(original) {
           <p class="editing">
             "Keeping this replaces “"
@@ -107,62 +40,56 @@ pub view Maker(form: Form) {
           </p>
         }
         <TitleField/>
-        <Pupils is_final={edit @is_final}/>
-        <Teachers is_final={edit @is_final} on.find={find_teachers()}/>
-        <p
-          id="answer"
-          class="verdict"
-          class.alarm={@verdict is not none and not @is_playable}
-          role="status"
-        >
-          {@message}
-        </p>
-        <div class="actions">
-          <button class.primary={not @is_playable}><Icon name={icons.search_check}/>"Check"</button>
-          <button
-            type="button"
-            class.primary={@is_playable}
-            disabled={not @is_playable}
-            on.click={making.play()}
-          >
-            <Icon name={icons.play}/>"Play"
-          </button>
-          <button
-            type="button"
-            disabled={not @is_playable}
-            on.click={if @verdict is some(:playable(lesson)) { making.keep(making.class, lesson) }}
-          >
-            <Icon name={icons.bookmark}/>"Keep"
-          </button>
-          <button
-            type="button"
-            disabled={not @is_playable}
-            on.click={sharing.copy_link(making.class)}
-          >
-            <Icon name={icons.link}/>"Copy link"
-          </button>
-        </div>
+        <Pupils marks_unfinished={@checks.marks_unfinished} on.add={@checks.allow_unfinished()}/>
+        <Teachers
+          marks_unfinished={@checks.marks_unfinished}
+          on.add={@checks.allow_unfinished()}
+          on.find={@checks.find_teachers()}
+        />
+        <Answer verdict={@checks.verdict} message={@checks.message}/>
         <button type="button" class="ghost clear" on.click={clear(event)}>"Clear the form"</button>
       </form>
     </main>
   </div>
 }
 
-// A search holds up the page, so this gives the browser time to paint first.
-fn let_it_show() { await sleep(30ms) }
+// What the check found, and the buttons that wait for a par.
+view Answer(verdict: Verdict?, message: Str) {
+  live is_playable = verdict is some(:playable(_))
 
-fn announce(verdict: Verdict?) -> Text {
-  match verdict {
-    none => "Check the class to find its par. Then it can be played, kept or shared."
-    some(:unfair) => "Put right what's marked, and check again."
-    some(:no_way_home) => "There's no way home for this class."
-    some(:too_tangled) => "This class is too tangled to check."
-    some(:playable(lesson)) => "There's a way home. Par is {lesson.par()}."
-  }
+  <p
+    id="answer"
+    class="verdict"
+    class.alarm={verdict is not none and not @is_playable}
+    role="status"
+  >
+    {message}
+  </p>
+  <div class="actions">
+    <button class.primary={not @is_playable}><Icon name={icons.search_check}/>"Check"</button>
+    <button
+      type="button"
+      class.primary={@is_playable}
+      disabled={not @is_playable}
+      on.click={making.play()}
+    >
+      <Icon name={icons.play}/>"Play"
+    </button>
+    <button
+      type="button"
+      disabled={not @is_playable}
+      on.click={if verdict is some(:playable(lesson)) { making.keep(making.class, lesson) }}
+    >
+      <Icon name={icons.bookmark}/>"Keep"
+    </button>
+    <button type="button" disabled={not @is_playable} on.click={sharing.copy_link(making.class)}>
+      <Icon name={icons.link}/>"Copy link"
+    </button>
+  </div>
 }
 
 view TitleField() {
-  live length = making.class.title_length()
+  live is_too_long = making.class.has_long_title()
 
   <label>
     "Title"
@@ -170,20 +97,20 @@ view TitleField() {
       dir="auto"
       autocomplete="off"
       placeholder="Home-made class"
-      aria-invalid={@length > longest_title}
+      aria-invalid={@is_too_long}
       aria-describedby="title-note"
       value={making.typed.title}
       on.input={making.change(it => it.title = copy value)}
     />
   </label>
   <small id="title-note" class="mistake" aria-live="polite">
-    if @length > longest_title {
-      "A title can have {longest_title} characters, and this has {@length}."
+    if @is_too_long {
+      "A title can have {longest_title} characters, and this has {making.class.title_length()}."
     }
   </small>
 }
 
-view Pupils(edit is_final: Bool) {
+view Pupils(marks_unfinished: Bool, on.add) {
   live design = making.class.design
 
   <fieldset>
@@ -196,7 +123,7 @@ view Pupils(edit is_final: Bool) {
           seat={seat}
           label="Pupil {seat + 1}"
           text={pupil.name}
-          is_final={@is_final}
+          marks_unfinished={marks_unfinished}
           on.input={making.change(it => it.design.pupils[seat].name = copy value)}
         />
         <WordField
@@ -205,7 +132,7 @@ view Pupils(edit is_final: Bool) {
           text={pupil.woke_as}
           options={mistakes.wakings_to_offer(@design.pupils[seat])}
           mistake={mistakes.in_waking(@design, seat)}
-          is_final={@is_final}
+          marks_unfinished={marks_unfinished}
           hint={wakings.join(" or ")}
           on.input={making.change(it => it.design.pupils[seat].woke_as = copy value)}
         />
@@ -225,7 +152,7 @@ view Pupils(edit is_final: Bool) {
       disabled={@design.pupils.size >= most_pupils}
       on.click={
         making.change(it => it.design.pupils.push(Sleeper {}))
-        @is_final = false
+        on.add()
         Window.focus("name-{@design.pupils.size - 1}")
       }
     >
@@ -234,9 +161,9 @@ view Pupils(edit is_final: Bool) {
   </fieldset>
 }
 
-view Teachers(edit is_final: Bool, on.find) {
+view Teachers(marks_unfinished: Bool, on.add, on.find) {
   live design = making.class.design
-  live has_spare_goggles = @design.goggles > @design.teachers.size
+  live has_spare_goggles = mistakes.has_spare_goggles(@design)
 
   <fieldset>
     <legend>"Teachers"</legend>
@@ -248,7 +175,7 @@ view Teachers(edit is_final: Bool, on.find) {
             seat={@design.pupils.size + at}
             label="Teacher {at + 1}"
             text={teacher}
-            is_final={@is_final}
+            marks_unfinished={marks_unfinished}
             on.input={making.change(it => it.design.teachers[at] = copy value)}
           />
           <Remove
@@ -269,7 +196,7 @@ view Teachers(edit is_final: Bool, on.find) {
         disabled={@design.teachers.size >= most_teachers}
         on.click={
           making.change(it => it.design.teachers.push(""))
-          @is_final = false
+          on.add()
           Window.focus("name-{@design.names().size - 1}")
         }
       >
@@ -296,14 +223,14 @@ view Teachers(edit is_final: Bool, on.find) {
   </fieldset>
 }
 
-view NameField(seat: Seat, label: Str, text: Str, is_final: Bool, on.input: Text) {
+view NameField(seat: Seat, label: Str, text: Str, marks_unfinished: Bool, on.input: Text) {
   <WordField
     id="name-{seat}"
     label={label}
     text={text}
     options={mistakes.names_to_offer(making.class.design, seat)}
     mistake={mistakes.in_name(making.class.design, seat)}
-    is_final={is_final}
+    marks_unfinished={marks_unfinished}
     on.input={on.input(value)}
   />
 }

@@ -79,6 +79,10 @@ test "a word isn't marked while it could still be finished, until the class is c
   expect marked(tab) == ["ZE isn't in the word list."]
   _ = ask(tab)
   expect marked(tab)[..2] == ["CA isn't in the word list.", "This needs a word."]
+
+  // A new row starts blank, so that's no mistake yet.
+  tab.click(each("Add a pupil", "Add a teacher"))
+  expect marked(tab) == ["ZE isn't in the word list."]
 }
 
 test "too many goggles and too long a title are explained too" {
@@ -91,6 +95,11 @@ test "too many goggles and too long a title are explained too" {
   tab.type("Title", "x".repeat(31))
   expect marked(tab) == ["A title can have 30 characters, and this has 31."]
   expect not is_offered(tab).has(true)
+
+  // A title that's put right needs no new check.
+  expect ask(tab) == "Put right what's marked, and check again." and tab.is_focused("Title")
+  tab.type("Title", "x".repeat(30))
+  expect tab.is_visible("There's a way home. Par is 2.") and not is_offered(tab).has(false)
 }
 
 test "the largest class gets an answer, and rows can be taken out of it" {

@@ -6,14 +6,14 @@ import ../rules/spelling { Word }
 import ../rules/words { clue_of }
 import ./letters { Letters }
 
-// Until `is_final`, a word that's on its way to being one of the options isn't called a mistake.
+// A word is unfinished if it's blank, or on its way to being one of the options.
 pub view WordField(
   id: HtmlName,
   label: Str,
   text: Str,
   options: [Word],
   mistake: Mistake?,
-  is_final: Bool,
+  marks_unfinished: Bool,
   hint: Str = "",
   on.input: Text,
 ) {
@@ -21,7 +21,9 @@ pub view WordField(
   live word = tidy(text)
   live is_unfinished =
     @word.is_empty() or options.any(option => option != @word and option.starts_with(@word))
-  live shown = if @is_unfinished and not is_final and mistake is not some(:other_vowels(_, _)) {
+  live shown = if @is_unfinished
+      and not marks_unfinished
+      and mistake is not some(:other_vowels(_, _)) {
     none
   } else {
     mistake
