@@ -80,11 +80,7 @@ pub fn Design.roll(self) -> Roll? {
     pupils.push(Pupil { name: try Word.of(pupil.name), woke_as: try Word.of(pupil.woke_as) })
   }
 
-  for place, teacher in @teachers {
-    invariant teachers.size == place and every at in 0..place { teachers[at] == @teachers[at] }
-
-    teachers.push(try Word.of(teacher))
-  }
+  for teacher in @teachers { teachers.push(try Word.of(teacher)) }
 
   roll = try Roll.woken(pupils, teachers, @goggles)
   prove roll.pupils.map(pupil => vowels_of(pupil.name))

@@ -358,6 +358,8 @@ fn Game.rescue(edit self) {
   var swaps_left: Size = @lab.swaps.size
   while swaps_left > 0 {
     invariant swaps_left <= @lab.swaps.size
+
+    // Hint would be no use in any of the positions that have been passed.
     invariant every count in swaps_left + 1..=@lab.swaps.size {
       not shows_way_home(@timeline[count])
     }
